@@ -23,6 +23,13 @@ pub fn Run.position_of(self, number: Int) -> Int? {
   (number - @first) / @gap
 }
 
+// One member in each `count`, beginning with the one at `position`.
+pub fn Run.thin(self, position: Int, count: Int) -> Run {
+  require count >= 1
+
+  Run { first: @at(position), gap: @gap * count }
+}
+
 // The members that are at least `low`.
 fn Run.from(self, low: Int) -> Run {
   claim result.first >= low and result.gap == @gap

@@ -1,0 +1,59 @@
+// An endless crowd of people who wear one color and stand evenly spaced.
+import ./run { Run, Whole }
+
+part proofs/crowd
+
+pub type Color = blue | gold | rose | green
+
+// People stand on the stairs, or else in their tour group's queue, whose places are numbered too.
+pub type Line = stairs | queue(Color)
+
+// Claims speak of people one at a time. The code only ever handles whole crowds.
+pub spec data Person { color: Color, line: Line, number: Int }
+
+// The person at each position of `places` holds the ticket at the same position of `tickets`.
+// Tickets never change hands, so the page can follow someone from one order to the next.
+pub data Crowd { color: Color, line: Line, places: Run, tickets: Run = Run { first: 1, gap: 1 } }
+
+pub spec fn Crowd.has(self, person: Person) -> Bool {
+  person.color == @color and person.line == @line and @places.has(person.number)
+}
+
+pub spec fn is_among(person: Person, crowds: [Crowd]) -> Bool {
+  any crowd in crowds { crowd.has(person) }
+}
+
+pub spec fn are_apart(a: Crowd, b: Crowd) -> Bool {
+  a.line != b.line or every place: Whole { not (a.places.has(place.n) and b.places.has(place.n)) }
+}
+
+pub spec fn are_all_apart(crowds: [Crowd]) -> Bool {
+  every i in 0..crowds.size {
+    every j in 0..crowds.size { i == j or are_apart(crowds[i], crowds[j]) }
+  }
+}
+
+// Deals the crowd out like cards, into `count` thinner ones. Nobody moves.
+pub fn Crowd.deal(self, count: Int) -> List<Crowd> {
+  proved require count >= 1
+  claim every hand in result {
+    hand.color == @color and hand.line == @line and hand.places.gap == @places.gap * count
+  }
+
+  claim every person: Person { is_among(person, result) == @has(person) }
+  claim are_all_apart(result)
+
+  var hands = List<Crowd>()
+  for turn in 0..count {
+    invariant hands.size == turn and every i in 0..turn { is_hand(hands[i], self, i, count) }
+
+    hands.push(Crowd {
+      ..self,
+      places: @places.thin(turn, count),
+      tickets: @tickets.thin(turn, count),
+    })
+  }
+
+  proof hands_share_out(self, hands)
+  hands
+}

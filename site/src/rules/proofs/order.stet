@@ -1,0 +1,88 @@
+part of order
+
+spec fn member(crowd: Crowd, position: Int) -> Person {
+  Person {
+    color: crowd.color,
+    line: crowd.line,
+    number: crowd.places.first + crowd.places.gap * position,
+  }
+}
+
+spec fn position(crowd: Crowd, person: Person) -> Int {
+  (person.number - crowd.places.first) / crowd.places.gap
+}
+
+proof fn has_position(crowd: Crowd, person: Person) {
+  require crowd.has(person)
+  claim position(crowd, person) >= 0 and person == member(crowd, position(crowd, person))
+}
+
+proof fn has_member(crowd: Crowd, at: Int) {
+  require at >= 0
+  claim crowd.has(member(crowd, at)) and position(crowd, member(crowd, at)) == at
+}
+
+proof fn is_called_like_the_first(order: Order, crowd: Crowd, at: Int) {
+  require order.suits(crowd) and at >= 0
+  claim order.who.calls(member(crowd, at)) == order.who.calls_first_of(crowd)
+
+  gap = crowd.places.gap
+  prove if gap % 2 == 0 { gap * at == 2 * (gap / 2 * at) }
+  prove if gap % 3 == 0 { gap * at == 3 * (gap / 3 * at) }
+}
+
+proof fn stays(order: Order, crowd: Crowd) {
+  require order.suits(crowd) and not order.who.calls_first_of(crowd)
+  claim order.carries(crowd, crowd)
+
+  prove every person: Person {
+    if crowd.has(person) { order.sends(person) == person }
+  } by {
+    has_position(crowd, person)
+    is_called_like_the_first(order, crowd, position(crowd, person))
+  }
+}
+
+spec fn is_carried(order: Order, from: Crowd, to: Crowd) -> Bool {
+  order.suits(from)
+    and order.who.calls_first_of(from)
+    and to.color == from.color
+    and to.line == :stairs
+    and to.places.first == order.move.sends(from.places.first)
+    and to.places.gap == order.move.sends(from.places.first + from.places.gap) - to.places.first
+}
+
+proof fn keeps_position(order: Order, from: Crowd, to: Crowd, at: Int) {
+  require is_carried(order, from, to) and at >= 0
+  claim order.sends(member(from, at)) == member(to, at)
+
+  is_called_like_the_first(order, from, at)
+  gap = from.places.gap
+  prove if gap % 2 == 0 { gap * at == 2 * (gap / 2 * at) }
+  prove if order.move == :halve { to.places.gap == gap / 2 }
+}
+
+proof fn goes(order: Order, from: Crowd, to: Crowd) {
+  require is_carried(order, from, to)
+  claim order.carries(from, to)
+
+  prove every person: Person {
+    if from.has(person) {
+      to.has(order.sends(person)) and person == member(from, position(to, order.sends(person)))
+    }
+  } by {
+    has_position(from, person)
+    keeps_position(order, from, to, position(from, person))
+    has_member(to, position(from, person))
+  }
+
+  prove every moved: Person {
+    if to.has(moved) {
+      any person: Person { from.has(person) and order.sends(person) == moved }
+    }
+  } by {
+    has_position(to, moved)
+    keeps_position(order, from, to, position(to, moved))
+    has_member(from, position(to, moved))
+  }
+}
