@@ -33,6 +33,21 @@ pub spec fn are_all_apart(crowds: [Crowd]) -> Bool {
   }
 }
 
+// One person, as the page knows them.
+pub data Guest { color: Color, ticket: Int }
+
+pub data Place { line: Line, number: Int }
+
+pub fn Crowd.guest_at(self, place: Place) -> Guest? {
+  if place.line != @line { return none }
+  Guest { color: @color, ticket: @tickets.at(try @places.position_of(place.number)) }
+}
+
+pub fn Crowd.place_of(self, guest: Guest) -> Place? {
+  if guest.color != @color { return none }
+  Place { line: @line, number: @places.at(try @tickets.position_of(guest.ticket)) }
+}
+
 // Deals the crowd out like cards, into `count` thinner ones. Nobody moves.
 pub fn Crowd.deal(self, count: Int) -> List<Crowd> {
   proved require count >= 1

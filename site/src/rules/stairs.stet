@@ -1,0 +1,200 @@
+// The staircase, with everyone who's on it or waiting for it. Only an order can change it.
+import ./crowd { Crowd, Guest, Person, Place, are_all_apart, are_apart, is_among }
+import ./order { Order }
+import ./run { Run, Whole, first_shared_step }
+
+part proofs/stairs
+
+pub type Stairs { pub readonly crowds: List<Crowd> }
+  // Nobody is ever below the first step.
+  claim every crowd in @crowds { crowd.places.first >= 1 }
+  // No two people ever share a step.
+  claim are_all_apart(@crowds)
+
+pub type Refusal = shared_step(Int) | below_first_step
+
+// Returns none if the crowds overlap, or if one begins below the first step.
+pub fn Stairs.of(take crowds: List<Crowd>) -> Stairs? {
+  claim if result is some(stairs) { stairs.crowds == crowds }
+
+  if crowds.any(crowd => crowd.places.first < 1) or lowest_clash(crowds) is not none { return none }
+  Stairs { crowds }
+}
+
+pub spec fn Stairs.has(self, person: Person) -> Bool { is_among(person, @crowds) }
+
+pub fn Stairs.guest_at(self, place: Place) -> Guest? {
+  claim if result is some(guest) {
+    @has(Person { color: guest.color, line: place.line, number: place.number })
+  }
+
+  claim every person: Person {
+    if @has(person) and person.line == place.line and person.number == place.number {
+      result is some(guest) and guest.color == person.color
+    }
+  }
+
+  for crowd in @crowds {
+    if crowd.guest_at(place) is some(guest) { return guest }
+  }
+
+  none
+}
+
+pub fn Stairs.guest_on(self, step: Int) -> Guest? {
+  @guest_at(Place { line: :stairs, number: step })
+}
+
+pub fn Stairs.place_of(self, guest: Guest) -> Place? {
+  for crowd in @crowds {
+    if crowd.place_of(guest) is some(place) { return place }
+  }
+
+  none
+}
+
+// Whether the order would leave two different people on this step.
+pub spec fn would_share(crowds: [Crowd], order: Order, step: Int) -> Bool {
+  step >= 1 and any a: Person {
+    any b: Person {
+      a != b
+        and is_among(a, crowds)
+        and is_among(b, crowds)
+        and is_on(order.sends(a), step)
+        and is_on(order.sends(b), step)
+    }
+  }
+}
+
+pub spec fn is_on(person: Person, step: Int) -> Bool {
+  person.line == :stairs and person.number == step
+}
+
+pub spec fn would_fall(crowds: [Crowd], order: Order) -> Bool {
+  any person: Person { is_among(person, crowds) and order.sends(person).number < 1 }
+}
+
+// Moves everyone whom the order calls, or else says why it's refused.
+pub fn Stairs.obey(edit self, order: Order) -> Refusal? {
+  // An order that would put two people on one step is refused, naming the lowest such step.
+  claim every step: Whole {
+    if would_share(old @crowds, order, step.n) {
+      result is some(:shared_step(lowest)) and lowest <= step.n
+    }
+  }
+
+  claim if would_fall(old @crowds, order) { result is not none }
+
+  // The reason for a refusal is true, and nobody moves.
+  claim if result is some(:shared_step(step)) { would_share(old @crowds, order, step) }
+  claim if result is some(:below_first_step) { would_fall(old @crowds, order) }
+  claim if result is not none { identical(self, old self) }
+
+  // Otherwise everyone is where the order sent them. Nobody is lost, and nobody appears.
+  claim if result is none {
+    every person: Person {
+      if is_among(person, old @crowds) { @has(order.sends(person)) }
+    }
+  }
+
+  claim if result is none {
+    every moved: Person {
+      if @has(moved) {
+        any person: Person {
+          is_among(person, old @crowds) and order.sends(person) == moved
+        }
+      }
+    }
+  }
+
+  parts = order.split_all(@crowds)
+  landings = carry_all(order, parts)
+  proof clashes_are_shared_steps(order, parts, landings)
+  proof nobody_is_lost(order, parts, landings)
+  if lowest_clash(landings) is some(step) { return Refusal.shared_step(step) }
+  if landings.any(crowd => crowd.places.first < 1) { return Refusal.below_first_step }
+  @crowds = landings
+  none
+}
+
+fn carry_all(order: Order, parts: [Crowd]) -> List<Crowd> {
+  proved require every part in parts { order.suits(part) }
+  claim are_carried(order, parts, result)
+
+  var landings = List<Crowd>()
+  for at, part in parts {
+    invariant are_carried(order, parts[..at], landings)
+
+    landings.push(order.carry(part))
+  }
+
+  landings
+}
+
+spec fn meet_at(a: Crowd, b: Crowd, place: Int) -> Bool {
+  place >= 1 and a.line == b.line and a.places.has(place) and b.places.has(place)
+}
+
+spec fn clash_at(crowds: [Crowd], place: Int) -> Bool {
+  any i in 0..crowds.size {
+    any j in 0..i { meet_at(crowds[i], crowds[j], place) }
+  }
+}
+
+// The lowest place that two of the crowds both have.
+fn lowest_clash(crowds: [Crowd]) -> Int? {
+  claim if result is some(place) { clash_at(crowds, place) }
+  claim every place: Whole {
+    if clash_at(crowds, place.n) { is_at_most(result, place.n) }
+  }
+
+  var lowest: Int? = none
+  for i, crowd in crowds {
+    invariant if lowest is some(place) { clash_at(crowds, place) }
+    invariant every place: Whole {
+      if clash_at(crowds[..i], place.n) { is_at_most(lowest, place.n) }
+    }
+
+    lowest = lower(lowest, lowest_meeting(crowd, crowds[..i]))
+  }
+
+  lowest
+}
+
+fn lowest_meeting(crowd: Crowd, others: [Crowd]) -> Int? {
+  claim if result is some(place) {
+    any other in others { meet_at(crowd, other, place) }
+  }
+
+  claim every other in others {
+    every place: Whole {
+      if meet_at(crowd, other, place.n) { is_at_most(result, place.n) }
+    }
+  }
+
+  var lowest: Int? = none
+  for at, other in others {
+    invariant if lowest is some(place) {
+      any met in others { meet_at(crowd, met, place) }
+    }
+
+    invariant every met in others[..at] {
+      every place: Whole {
+        if meet_at(crowd, met, place.n) { is_at_most(lowest, place.n) }
+      }
+    }
+
+    if other.line == crowd.line {
+      lowest = lower(lowest, first_shared_step(crowd.places, other.places))
+    }
+  }
+
+  lowest
+}
+
+spec fn is_at_most(found: Int?, limit: Int) -> Bool { found is some(place) and place <= limit }
+
+fn lower(a: Int?, b: Int?) -> Int? {
+  (some(first), some(second)) = (a, b) else return a else b
+  min(first, second)
+}
