@@ -1,0 +1,90 @@
+// The seating that a level asks for, and the verdict on whether the entire staircase has it.
+import ./crowd { Color, Crowd, Person, is_among }
+import ./run { Run, Whole }
+import ./stairs { Stairs }
+
+part proofs/pattern
+
+// The first `spare` steps are to be empty, and from there on `tile` repeats. In the tile, none
+// stands for an empty step.
+pub data Pattern { spare: Int, tile: List<Color?> } where spare >= 0 and tile.size >= 1
+
+pub fn Pattern.wants(self, step: Int) -> Color? {
+  claim result == @color_for(step)
+
+  if step <= @spare { return none }
+  @tile[(step - @spare - 1) % @tile.size]
+}
+
+pub spec fn Pattern.color_for(self, step: Int) -> Color? {
+  if step <= @spare { none } else { @tile[(step - @spare - 1) % @tile.size] }
+}
+
+// Whether the step holds someone in the color that it asks for, and nobody else.
+pub spec fn Pattern.holds_on(self, stairs: Stairs, step: Int) -> Bool {
+  every color: Color {
+    stairs.has(Person { color, line: :stairs, number: step }) == (@color_for(step) == color)
+  }
+}
+
+// The lowest step that breaks the pattern, or none if it holds all the way up.
+pub fn Pattern.first_flaw(self, stairs: Stairs) -> Int? {
+  claim if result is some(step) { step >= 1 and not @holds_on(stairs, step) }
+  claim every step: Whole {
+    if step.n >= 1 and not @holds_on(stairs, step.n) { result is some(flaw) and flaw <= step.n }
+  }
+
+  cycle = find_cycle(self, stairs.crowds)
+  for step in 1..cycle.start + cycle.length {
+    invariant every below: Whole {
+      if 1 <= below.n < step { @holds_on(stairs, below.n) }
+    }
+
+    if not @is_met_on(stairs, step) { return step }
+  }
+
+  proof one_cycle_is_enough(self, stairs, cycle)
+  none
+}
+
+pub fn Pattern.is_met_on(self, stairs: Stairs, step: Int) -> Bool {
+  claim result == @holds_on(stairs, step)
+
+  stairs.guest_on(step).map(guest => guest.color) == @wants(step)
+}
+
+// From step `start` on, the pattern and every crowd repeat themselves each `length` steps.
+data Cycle { start: Int, length: Int }
+
+spec fn Cycle.fits(self, pattern: Pattern, crowds: [Crowd]) -> Bool {
+  @start > pattern.spare
+    and @length >= 1
+    and @length % pattern.tile.size == 0
+    and every crowd in crowds {
+      crowd.places.first <= @start and @length % crowd.places.gap == 0
+    }
+}
+
+fn find_cycle(pattern: Pattern, crowds: [Crowd]) -> Cycle {
+  claim result.fits(pattern, crowds)
+
+  var cycle = Cycle { start: pattern.spare + 1, length: pattern.tile.size }
+  for at, crowd in crowds {
+    invariant cycle.fits(pattern, crowds[..at])
+
+    length = common_multiple(cycle.length, crowd.places.gap)
+    proof divisors_carry_over(cycle.length, length)
+    cycle = Cycle { start: max(cycle.start, crowd.places.first), length }
+  }
+
+  cycle
+}
+
+fn common_multiple(a: Int, b: Int) -> Int {
+  proved require a >= 1 and b >= 1
+  claim result >= 1 and result % a == 0 and result % b == 0
+
+  divisor = a.gcd(b)
+  prove a / divisor * b == a * (b / divisor)
+  a / divisor * b
+}

@@ -1,0 +1,32 @@
+fn stairs_of(runs: [(Color, Int, Int)]) -> Stairs {
+  crowds =
+    runs.map(((color, first, gap)) => Crowd { color, line: :stairs, places: Run { first, gap } })
+  Stairs.of(crowds) else panic("the crowds overlap")
+}
+
+const alternating = Pattern { spare: 0, tile: [Color.blue, Color.gold] }
+
+test "a pattern holds however its crowds happen to be split" {
+  expect alternating.first_flaw(stairs_of([(:blue, 1, 2), (:gold, 2, 2)])) is none
+  expect alternating.first_flaw(stairs_of([(:blue, 1, 4), (:gold, 2, 2), (:blue, 3, 4)])) is none
+}
+
+test "the wrong color, a gap and an unwanted guest are each a flaw" {
+  expect alternating.first_flaw(stairs_of([(:blue, 1, 2), (:rose, 2, 2)])) == 2
+  expect alternating.first_flaw(stairs_of([(:blue, 1, 4), (:gold, 2, 2)])) == 3
+  expect alternating.first_flaw(stairs_of([])) == 1
+  sparse = Pattern { spare: 0, tile: [Color.blue, none] }
+  expect sparse.first_flaw(stairs_of([(:blue, 1, 2), (:gold, 5000, 2)])) == 5000
+}
+
+test "a flaw far beyond the steps in view is found" {
+  var runs: List<(Color, Int, Int)> = [(:blue, 1, 2)]
+  for power in 1..=12 { runs.push((:gold, 2.pow(power), 2.pow(power + 1))) }
+  expect alternating.first_flaw(stairs_of(runs)) == 8192
+}
+
+test "the tile begins after the spare steps" {
+  roped_off = Pattern { spare: 3, tile: [Color.blue, Color.gold] }
+  expect roped_off.first_flaw(stairs_of([(:blue, 4, 2), (:gold, 5, 2)])) is none
+  expect roped_off.first_flaw(stairs_of([(:blue, 2, 2), (:gold, 5, 2)])) == 2
+}
