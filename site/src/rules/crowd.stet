@@ -3,7 +3,7 @@ import ./run { Run, Whole }
 
 part proofs/crowd
 
-pub type Color = blue | gold | rose | green
+pub type Color = blue | gold | rose | mint
 
 // People stand on the stairs, or else in their tour group's queue, whose places are numbered too.
 pub type Line = stairs | queue(Color)

@@ -20,6 +20,21 @@ pub spec fn Pattern.color_for(self, step: Int) -> Color? {
   if step <= @spare { none } else { @tile[(step - @spare - 1) % @tile.size] }
 }
 
+// A crowd for each colored step of the tile.
+pub fn Pattern.crowds(self) -> List<Crowd> {
+  var crowds = List<Crowd>()
+  for at, seat in @tile {
+    color = seat else continue
+    crowds.push(Crowd {
+      color,
+      line: :stairs,
+      places: Run { first: @spare + at + 1, gap: @tile.size },
+    })
+  }
+
+  crowds
+}
+
 // Whether the step holds someone in the color that it asks for, and nobody else.
 pub spec fn Pattern.holds_on(self, stairs: Stairs, step: Int) -> Bool {
   every color: Color {

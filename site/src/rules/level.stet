@@ -1,0 +1,59 @@
+// A level is a staircase to start from, a hand of cards, and a pattern to make with them.
+import ./crowd { Color, Crowd }
+import ./order { Move, Order, Who }
+import ./pattern { Pattern }
+import ./run { Run }
+import ./stairs { Stairs }
+
+pub data Level {
+  // Saved scores are kept under this, so it mustn't change.
+  key id: Text,
+  title: Text,
+  story: Text,
+  seated: Pattern,
+  waiting: List<Color> = [],
+  whos: List<Who>,
+  moves: List<Move>,
+  // Free play has no puzzle.
+  puzzle: Puzzle? = none,
+}
+
+// A test tries every shorter list of orders, to show that none does what the solution does.
+pub data Puzzle { goal: Pattern, hint: Text, solution: List<Order> }
+
+pub fn Puzzle.par(self) -> Int { @solution.size }
+
+// How many orders over par still earn two stars.
+const near_par = 2
+
+pub fn Puzzle.stars(self, order_count: Int) -> Int {
+  if order_count <= @par() { 3 } else if order_count <= @par() + near_par { 2 } else { 1 }
+}
+
+// The next order of the solution, if the orders so far have kept to it.
+pub fn Puzzle.next_order(self, given: [Order]) -> Order? {
+  if given.size >= @par() or @solution[..given.size] != given { return none }
+  @solution[given.size]
+}
+
+pub fn Level.start(self) -> Stairs {
+  queues =
+    @waiting.map(color => Crowd { color, line: :queue(color), places: Run { first: 1, gap: 1 } })
+  Stairs.of(@seated.crowds() + queues) else panic("a level's crowds overlap")
+}
+
+// Reads a tile such as "bg.", which has a letter for each color and a dot for an empty step.
+pub fn tile(letters: Str, spare: Int = 0) -> Pattern {
+  Pattern { spare, tile: letters.bytes.map(color_of_letter) }
+}
+
+fn color_of_letter(letter: u8) -> Color? {
+  match letter {
+    'b' => Color.blue
+    'g' => Color.gold
+    'r' => Color.rose
+    'm' => Color.mint
+    '.' => none
+    else => panic("a tile has an unknown letter")
+  }
+}
