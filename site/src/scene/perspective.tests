@@ -1,0 +1,21 @@
+type Width = Int where 280 <= it <= 4000
+type Height = Int where 220 <= it <= 1400
+
+test "each step begins where the one before ends, and higher" (width: Width, height: Height) {
+  view = Perspective { width: F64(width), height: F64(height), camera: each(1.0, 7.5, 1.0e12) }
+  span = view.span()
+  for step in span.low..span.high {
+    end = view.corner(step).shifted(step_units, -view.rise())
+    next = view.corner(step + 1)
+    expect (end.x - next.x).abs() < 0.01 and (end.y - next.y).abs() < 0.01
+    expect next.y < view.corner(step).y
+  }
+}
+
+test "a person stands on their own step" {
+  view = Perspective { width: 1200.0, height: 450.0 }
+  step = each(1..30)
+  expect view.corner(step).x
+    < view.spot(Place { line: :stairs, number: step }).x
+    < view.corner(step + 1).x
+}
