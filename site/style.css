@@ -1,6 +1,8 @@
 @import "stet/look";
 @import "./styles/frame.css";
 @import "./styles/scene.css";
+@import "./styles/desk.css";
+@import "./styles/cards.css";
 
 @palette { color: #8f7bff }
 

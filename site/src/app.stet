@@ -1,17 +1,23 @@
-import ./rules/levels { levels }
+import ./desk/hand { Hand }
+import ./desk/logbook { Logbook }
+import ./desk/status { Status }
+import ./game
 import ./scene/scene { Scene }
 
 view Page() {
-  live level = levels[0]
-
-  <main class="game dark">
+  <main class="game">
     <div class="stage">
       <header class="heading">
         <h1>"Room on the Endless Stairs"</h1>
-        <h2>{@level.title}</h2>
-        <p class="story">{@level.story}</p>
+        <h2>{game.level.title}</h2>
+        <p class="story">{game.level.story}</p>
       </header>
-      <Scene stairs={@level.start()} goal={@level.puzzle?.goal}/>
+      <Scene stairs={game.attempt.stairs} goal={game.level.puzzle?.goal}/>
+    </div>
+    <Status/>
+    <div class="desk">
+      <Hand/>
+      <Logbook/>
     </div>
   </main>
 }

@@ -1,4 +1,5 @@
-import test_tabs { css, open_tab }
+import test_tabs { css, open_tab, role }
+import ./helpers { give, orders, pick, status }
 
 with test_tabs
 
@@ -6,4 +7,50 @@ test "the first level shows numbered steps, carpeted in the pattern" {
   tab = open_tab("/")
   expect tab.texts(css(".step.color-gold .step-number")).reversed()[..3] == ["1", "3", "5"]
   expect tab.texts(css(".step.met .step-number")).reversed()[..3] == ["2", "4", "6"]
+}
+
+test "an order takes one card of each kind, and reads as a sentence" {
+  tab = open_tab("/")
+  tab.click(role(:radio, "Double"))
+  expect tab.is_disabled("Give the order")
+  tab.click(role(:radio, "Gold"))
+  tab.click(role(:radio, "Blue"))
+  expect tab.texts(css(".sentence")) == ["“Everyone in blue, double your number!”"]
+  tab.double_click("Give the order")
+  expect orders(tab) == ["Blue ×2"] and tab.texts(css(".tally")) == ["1 · par 2"]
+  expect not tab.is_checked(role(:radio, "Blue")) and not tab.is_checked(role(:radio, "Double"))
+}
+
+test "a refused order names the lowest shared step, and isn't counted" {
+  tab = open_tab("/")
+  give(tab, "Gold", "Double")
+  expect status(tab)
+    == "Refused: two people would share step 2. They are the blue guest who is already there and the gold guest with ticket 1."
+  expect orders(tab).is_empty() and tab.is_disabled("Undo")
+  tab.click(role(:radio, "Blue"))
+  expect not status(tab).contains("Refused")
+}
+
+test "orders can be undone, redone and cleared" {
+  tab = open_tab("/")
+  give(tab, "Blue", "Double")
+  give(tab, "Blue", "Double, less 1")
+  pick(tab, "Gold", "Double")
+  tab.click("Undo")
+  expect orders(tab) == ["Blue ×2"] and tab.is_disabled("Give the order")
+  tab.click("Redo")
+  expect orders(tab) == ["Blue ×2", "Blue ×2−1"] and tab.is_disabled("Redo")
+  tab.click("Start over")
+  expect orders(tab).is_empty() and tab.is_disabled("Undo") and tab.is_disabled("Start over")
+}
+
+test "the guests take 15 orders and no more" {
+  tab = open_tab("/")
+  for _ in 0..15 { give(tab, "Blue", "Double") }
+  pick(tab, "Blue", "Double")
+  expect tab.is_disabled("Give the order")
+  expect status(tab) == "The guests are worn out after 15 orders. Undo some, or start over."
+  tab.click("Undo")
+  give(tab, "Gold", "Double, less 1")
+  expect orders(tab).size == 15
 }

@@ -1,10 +1,11 @@
 /* The page's layout, and the heading that floats in the sky. */
-body { background: var(--night); color: var(--paper) }
+html, body { background: var(--night); color: var(--paper) }
+.game :is(p, h1, h2, h3) { margin: 0 }
 
 .game { display: grid; grid-template: minmax(25rem, 1fr) auto auto / minmax(0, 1fr); min-height: 100dvh }
 .stage { position: relative }
 
 .heading { position: absolute; z-index: 1; inset: 1rem auto auto 1.75rem; pointer-events: none }
 .heading h1 { font: 600 0.75rem/2rem var(--font-sans); letter-spacing: 0.14em; text-transform: uppercase; color: var(--lamp) }
-.heading h2 { font-family: var(--font-heading); font-size: 2.25rem; font-weight: 500; line-height: 1.15; margin-block: 0.2rem 0.35rem }
+.game .heading h2 { font-family: var(--font-heading); font-size: 2.25rem; font-weight: 500; line-height: 1.15; margin-block: 0.2rem 0.35rem }
 .story { max-width: 26rem; font-size: 1rem; line-height: 1.4; color: #ddd8f7 }

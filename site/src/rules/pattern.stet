@@ -20,16 +20,18 @@ pub spec fn Pattern.color_for(self, step: Int) -> Color? {
   if step <= @spare { none } else { @tile[(step - @spare - 1) % @tile.size] }
 }
 
-// A crowd for each colored step of the tile.
+// A crowd for each colored step of the tile. Each color's tickets count up from the foot.
 pub fn Pattern.crowds(self) -> List<Crowd> {
   var crowds = List<Crowd>()
   for at, seat in @tile {
     color = seat else continue
-    crowds.push(Crowd {
-      color,
-      line: :stairs,
-      places: Run { first: @spare + at + 1, gap: @tile.size },
-    })
+    places = Run { first: @spare + at + 1, gap: @tile.size }
+    tickets = Run {
+      first: @tile[..at].count(other => other == color) + 1,
+      gap: @tile.count(other => other == color),
+    }
+
+    crowds.push(Crowd { color, line: :stairs, places, tickets })
   }
 
   crowds

@@ -45,14 +45,6 @@ pub fn Stairs.guest_on(self, step: Int) -> Guest? {
   @guest_at(Place { line: :stairs, number: step })
 }
 
-pub fn Stairs.place_of(self, guest: Guest) -> Place? {
-  for crowd in @crowds {
-    if crowd.place_of(guest) is some(place) { return place }
-  }
-
-  none
-}
-
 // Whether the order would leave two different people on this step.
 pub spec fn would_share(crowds: [Crowd], order: Order, step: Int) -> Bool {
   step >= 1 and any a: Person {
@@ -115,6 +107,11 @@ pub fn Stairs.obey(edit self, order: Order) -> Refusal? {
   if landings.any(crowd => crowd.places.first < 1) { return Refusal.below_first_step }
   @crowds = landings
   none
+}
+
+// Where the crowds would be after the order, even if it would be refused.
+pub fn Stairs.rehearse(self, order: Order) -> List<Crowd> {
+  carry_all(order, order.split_all(@crowds))
 }
 
 fn carry_all(order: Order, parts: [Crowd]) -> List<Crowd> {

@@ -109,6 +109,7 @@ test "each guest ends where they would by moving alone" (orders: (Order, Order, 
   }
 
   for (guest, place) in model {
-    expect stairs.guest_at(place) == guest and stairs.place_of(guest) == place
+    expect stairs.guest_at(place) == guest
+      and stairs.crowds.filter_map(crowd => crowd.place_of(guest)) == [place]
   }
 }

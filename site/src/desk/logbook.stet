@@ -1,0 +1,38 @@
+// The orders that have been carried out, and the ways to take them back.
+import icons { Icon }
+import ../game
+import ../words
+
+pub view Logbook() {
+  live orders = game.attempt.orders
+
+  <section class="logbook" aria-labelledby="logbook-title">
+    <header>
+      <h3 id="logbook-title">"Orders given"</h3>
+      <p class="tally">
+        "{@orders.size}"
+        if game.level.puzzle is some(puzzle) { " · par {puzzle.par()}" }
+      </p>
+    </header>
+    if @orders.is_empty() {
+      <p class="aside">"None yet. A refused order is free."</p>
+    } else {
+      <ol>
+        for i, order in @orders key i {
+          <li class="color-{if order.who is :wearing(color) { color.name } else { "none" }}">
+            "{words.who_label(order.who)} {words.move_symbol(order.move)}"
+          </li>
+        }
+      </ol>
+    }
+    <div class="tools">
+      <button disabled={not game.can_undo} on.click={game.take_back()}>
+        <Icon name={icons.undo_2}/>"Undo"
+      </button>
+      <button aria-label="Redo" disabled={not game.can_redo} on.click={game.give_again()}>
+        <Icon name={icons.redo_2}/>
+      </button>
+      <button disabled={@orders.is_empty()} on.click={game.start_over()}>"Start over"</button>
+    </div>
+  </section>
+}

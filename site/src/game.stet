@@ -1,0 +1,64 @@
+// The state of play: the level, the attempt at it, and the cards that have been picked.
+import extra/undo
+import ./rules/attempt { Attempt }
+import ./rules/levels { levels }
+import ./rules/order { Move, Order, Who }
+import ./rules/stairs { Refusal }
+
+pub var attempt = Attempt(levels[0].start())
+pub var who: Who? = none
+pub var move: Move? = none
+var history = undo.History<Attempt>.new()
+
+// Why the picked cards were refused. It lasts until they or the stairs change.
+pub var refusal: Refusal? = none
+
+pub live level = levels[0]
+pub live order = order_of(@who, @move)
+pub live can_give = @order is not none and @attempt.has_orders_left()
+pub live can_undo = @history.can_undo()
+pub live can_redo = @history.can_redo()
+
+fn order_of(picked_who: Who?, picked_move: Move?) -> Order? {
+  Order { who: try picked_who, move: try picked_move }
+}
+
+pub fn pick_who(card: Who) {
+  @who = card
+  @refusal = none
+}
+
+pub fn pick_move(card: Move) {
+  @move = card
+  @refusal = none
+}
+
+pub fn give_order() {
+  if not @can_give { return }
+  picked = @order else return
+  before = copy @attempt
+  @refusal = @attempt.give(picked)
+  if @refusal is not none { return }
+  @history.record(before)
+  put_cards_back()
+}
+
+pub fn take_back() {
+  if @history.undo(edit @attempt) { put_cards_back() }
+}
+
+pub fn give_again() {
+  if @history.redo(edit @attempt) { put_cards_back() }
+}
+
+pub fn start_over() {
+  @attempt = Attempt(@level.start())
+  @history.clear()
+  put_cards_back()
+}
+
+fn put_cards_back() {
+  @who = none
+  @move = none
+  @refusal = none
+}

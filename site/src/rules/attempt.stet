@@ -1,0 +1,24 @@
+// One try at a level: the orders that have been carried out, and where they've left everyone.
+import ./order { Order }
+import ./stairs { Refusal, Stairs }
+
+// No level needs half this many. The limit keeps every step number far inside an Int.
+pub const max_orders = 15
+
+pub type Attempt { pub readonly stairs: Stairs, pub readonly orders: List<Order> = [] }
+  claim @orders.size <= max_orders
+
+pub fn Attempt.new(take stairs: Stairs) -> Attempt { Attempt { stairs } }
+
+pub fn Attempt.has_orders_left(self) -> Bool { @orders.size < max_orders }
+
+pub fn Attempt.give(edit self, order: Order) -> Refusal? {
+  require @has_orders_left()
+
+  // A refused order costs nothing, and any other is counted once.
+  claim if result is none { @orders == old @orders + [order] } else { identical(self, old self) }
+
+  refusal = @stairs.obey(order)
+  if refusal is none { @orders.push(order) }
+  refusal
+}

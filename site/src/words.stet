@@ -1,0 +1,102 @@
+// The sentences in which the page describes cards, people and refusals.
+import ./rules/crowd { Color, Place }
+import ./rules/order { Move, Order, Who }
+import ./rules/stairs { Refusal, Stairs }
+import ./rules/trip { Trip, trips_at }
+
+pub table color_title(color: Color) -> Str {
+  :blue => "Blue"
+  :gold => "Gold"
+  :rose => "Rose"
+  :mint => "Mint"
+}
+
+pub fn who_label(who: Who) -> Str {
+  match who {
+    :everyone => "Everyone"
+    :wearing(color) => color_title(color)
+    :on_odd_steps => "Odd steps"
+    :on_even_steps => "Even steps"
+    :on_every_third_step => "Every third"
+  }
+}
+
+pub fn who_phrase(who: Who) -> Text {
+  match who {
+    :everyone => "Everyone on the stairs"
+    :wearing(color) => "Everyone in {color.name}"
+    :on_odd_steps => "Everyone on an odd step"
+    :on_even_steps => "Everyone on an even step"
+    :on_every_third_step => "Everyone on a multiple of 3"
+  }
+}
+
+pub fn move_label(move: Move) -> Text {
+  match move {
+    :multiply(2) => "Double"
+    :multiply(3) => "Triple"
+    :multiply(factor) => "Times {factor}"
+    :double_less_one => "Double, less 1"
+    :halve => "Halve"
+    :climb(steps) => "Climb {steps}"
+    :descend(steps) => "Down {steps}"
+  }
+}
+
+pub fn move_symbol(move: Move) -> Text {
+  match move {
+    :multiply(factor) => "×{factor}"
+    :double_less_one => "×2−1"
+    :halve => "÷2"
+    :climb(steps) => "+{steps}"
+    :descend(steps) => "−{steps}"
+  }
+}
+
+pub fn move_phrase(move: Move) -> Text {
+  match move {
+    :multiply(2) => "double your number"
+    :multiply(3) => "triple your number"
+    :multiply(factor) => "multiply your number by {factor}"
+    :double_less_one => "double your number and take away 1"
+    :halve => "halve your number, rounding up"
+    :climb(steps) => "climb {steps.with_noun("step", "steps")}"
+    :descend(steps) => "go down {steps.with_noun("step", "steps")}"
+  }
+}
+
+pub data Notice { headline: Text, detail: Text }
+
+pub fn explain_refusal(refusal: Refusal, stairs: Stairs, order: Order) -> Notice {
+  after = stairs.rehearse(order)
+  match refusal {
+    :shared_step(step) => {
+      place = Place { line: :stairs, number: step }
+      arrivals = trips_at([place], stairs.crowds, after).filter(trip => trip.to == place)
+      count = if arrivals.size == 2 { "two" } else { "{arrivals.size}" }
+      Notice {
+        headline: "Refused: {count} people would share step {step.with_commas()}.",
+        detail: "They are {arrivals.map(traveler).join(" and ")}.",
+      }
+    }
+    :below_first_step => {
+      lowest = after.map(crowd => crowd.places.first).min() else panic("nobody would fall")
+      fall = trips_at([Place { line: :stairs, number: lowest }], stairs.crowds, after)[0]
+      Notice {
+        headline: "Refused: nobody may go below the first step.",
+        detail: "There would be nowhere to stand for {traveler(fall)}.",
+      }
+    }
+  }
+}
+
+fn traveler(trip: Trip) -> Text {
+  number = trip.from.number.with_commas()
+  origin = match trip.from.line {
+    :queue(_) => "with ticket {number}"
+    :stairs if trip.from == trip.to => "who is already there"
+    :stairs => "from step {number}"
+  }
+
+  "the {trip.guest.color.name} guest {origin}"
+}
