@@ -1,3 +1,5 @@
+import ./desk/applause { Applause }
+import ./desk/chart { Chart }
 import ./desk/hand { Hand }
 import ./desk/logbook { Logbook }
 import ./desk/status { Status }
@@ -12,11 +14,16 @@ view Page() {
         <h2>{game.level.title}</h2>
         <p class="story">{game.level.story}</p>
       </header>
-      <Scene stairs={game.attempt.stairs} goal={game.level.puzzle?.goal}/>
+      <Scene stairs={game.attempt.stairs} goal={game.goal}/>
     </div>
     <Status/>
     <div class="desk">
-      <Hand/>
+      <Chart/>
+      if game.is_solved and game.level.puzzle is some(puzzle) {
+        <Applause puzzle={puzzle}/>
+      } else {
+        <Hand/>
+      }
       <Logbook/>
     </div>
   </main>

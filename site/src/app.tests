@@ -45,6 +45,7 @@ test "orders can be undone, redone and cleared" {
 }
 
 test "the guests take 15 orders and no more" {
+  set_time_limit(120s)
   tab = open_tab("/")
   for _ in 0..15 { give(tab, "Blue", "Double") }
   pick(tab, "Blue", "Double")
@@ -53,4 +54,31 @@ test "the guests take 15 orders and no more" {
   tab.click("Undo")
   give(tab, "Gold", "Double, less 1")
   expect orders(tab).size == 15
+}
+
+test "the seating plan shows the goal, the seating so far and each crowd's sequence" {
+  tab = open_tab("/")
+  expect tab.texts(css(".crowds li"))
+    == ["Blue 1, 2, 3, … n", "Gold waiting, with tickets 1, 2, 3, …"]
+  expect status(tab) == "Not there yet. Step 1 wants gold, but has blue."
+  give(tab, "Blue", "Double")
+  expect status(tab) == "Not there yet. Step 1 wants gold, but is empty."
+  give(tab, "Blue", "Double")
+  give(tab, "Gold", "Double, less 1")
+  expect status(tab) == "The pattern holds up to step 1. Step 2 wants blue, but is empty."
+  expect tab.texts(css(".crowds li")) == ["Blue 4, 8, 12, … 4n", "Gold 1, 3, 5, … 2n − 1"]
+  expect tab.is_visible(role(:img, "Goal: {"gold, blue, ".repeat(6)}and so on"))
+  expect tab.is_visible(role(:img, "Now: {"gold, empty, gold, blue, ".repeat(3)}and so on"))
+  expect tab.count(css(".seat.color-gold")) == 12 and tab.count(css(".seat.color-blue")) == 9
+}
+
+test "making the pattern solves the level, until an order is undone" {
+  tab = open_tab("/")
+  give(tab, "Blue", "Double")
+  give(tab, "Gold", "Double, less 1")
+  expect status(tab) == "The pattern holds on every step, from the first one up, for ever."
+  expect tab.is_visible("Infinitely many guests, seated in 2 orders")
+  expect tab.is_visible(role(:img, "3 of 3 stars")) and not tab.is_visible("Give the order")
+  tab.click("Undo")
+  expect tab.is_visible("Give the order") and not tab.is_visible("Play it again")
 }

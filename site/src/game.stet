@@ -14,8 +14,11 @@ var history = undo.History<Attempt>.new()
 pub var refusal: Refusal? = none
 
 pub live level = levels[0]
+pub live goal = @level.puzzle?.goal
+pub live flaw = if @goal is some(goal) { goal.first_flaw(@attempt.stairs) } else { none }
+pub live is_solved = @goal is not none and @flaw is none
 pub live order = order_of(@who, @move)
-pub live can_give = @order is not none and @attempt.has_orders_left()
+pub live can_give = @order is not none and @attempt.has_orders_left() and not @is_solved
 pub live can_undo = @history.can_undo()
 pub live can_redo = @history.can_redo()
 

@@ -1,6 +1,8 @@
 // The sentences in which the page describes cards, people and refusals.
 import ./rules/crowd { Color, Place }
 import ./rules/order { Move, Order, Who }
+import ./rules/pattern { Pattern }
+import ./rules/run { Run }
 import ./rules/stairs { Refusal, Stairs }
 import ./rules/trip { Trip, trips_at }
 
@@ -65,7 +67,31 @@ pub fn move_phrase(move: Move) -> Text {
   }
 }
 
+// The commas are needed between the numbers, so there are none inside them.
+pub fn first_members(run: Run) -> Text { "{run.at(0)}, {run.at(1)}, {run.at(2)}, …" }
+
+// The run's member for each n from 1 up.
+pub fn formula(run: Run) -> Text {
+  term = if run.gap == 1 { "n" } else { "{run.gap}n" }
+  rest = run.first - run.gap
+  if rest == 0 { return term }
+  "{term} {if rest < 0 { "−" } else { "+" }} {rest.abs()}"
+}
+
 pub data Notice { headline: Text, detail: Text }
+
+pub fn explain_flaw(step: Int, stairs: Stairs, goal: Pattern) -> Notice {
+  wish = if goal.wants(step) is some(color) { "wants {color.name}" } else { "should be empty" }
+  fact = if stairs.guest_on(step) is some(guest) { "has {guest.color.name}" } else { "is empty" }
+  Notice {
+    headline: if step == 1 {
+      "Not there yet."
+    } else {
+      "The pattern holds up to step {(step - 1).with_commas()}."
+    },
+    detail: "Step {step.with_commas()} {wish}, but {fact}.",
+  }
+}
 
 pub fn explain_refusal(refusal: Refusal, stairs: Stairs, order: Order) -> Notice {
   after = stairs.rehearse(order)

@@ -30,3 +30,9 @@ test "a fall names who would fall furthest" {
   expect refusal_of("gb", :everyone, :descend(2))
     == "Refused: nobody may go below the first step. There would be nowhere to stand for the gold guest from step 1."
 }
+
+test "a run is written out, and as a formula in n" {
+  expect first_members(Run { first: 3, gap: 500 }) == "3, 503, 1003, …"
+  runs = [(1, 1), (4, 1), (2, 2), (1, 2), (9, 4)].map(((first, gap)) => Run { first, gap })
+  expect runs.map(formula) == ["n", "n + 3", "2n", "2n − 1", "4n + 5"]
+}

@@ -8,11 +8,22 @@ fn current_notice() -> Notice {
     return words.explain_refusal(refusal, game.attempt.stairs, order)
   }
 
+  if game.is_solved {
+    return Notice {
+      headline: "The pattern holds on every step,",
+      detail: "from the first one up, for ever.",
+    }
+  }
+
   if not game.attempt.has_orders_left() {
     return Notice {
       headline: "The guests are worn out after {max_orders} orders.",
       detail: "Undo some, or start over.",
     }
+  }
+
+  if game.flaw is some(step) and game.goal is some(goal) {
+    return words.explain_flaw(step, game.attempt.stairs, goal)
   }
 
   Notice { headline: "Nobody shares a step.", detail: "That's so all the way up." }
@@ -21,7 +32,7 @@ fn current_notice() -> Notice {
 pub view Status() {
   live notice = current_notice()
 
-  <div class="notice" class.refused={game.refusal is not none}>
+  <div class="notice" class.refused={game.refusal is not none} class.solved={game.is_solved}>
     <p role="status"><strong>{@notice.headline}</strong> " {@notice.detail}"</p>
   </div>
 }
