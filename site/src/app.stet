@@ -14,7 +14,7 @@ view Page() {
         <h2>{game.level.title}</h2>
         <p class="story">{game.level.story}</p>
       </header>
-      <Scene stairs={game.attempt.stairs} goal={game.goal}/>
+      <Scene/>
     </div>
     <Status/>
     <div class="desk">

@@ -1,16 +1,16 @@
-import test_tabs { css, open_tab, role }
-import ./helpers { give, orders, pick, status }
+import test_tabs { css, role }
+import ./helpers { give, open_game, orders, pick, status }
 
 with test_tabs
 
 test "the first level shows numbered steps, carpeted in the pattern" {
-  tab = open_tab("/")
+  tab = open_game()
   expect tab.texts(css(".step.color-gold .step-number")).reversed()[..3] == ["1", "3", "5"]
   expect tab.texts(css(".step.met .step-number")).reversed()[..3] == ["2", "4", "6"]
 }
 
 test "an order takes one card of each kind, and reads as a sentence" {
-  tab = open_tab("/")
+  tab = open_game()
   tab.click(role(:radio, "Double"))
   expect tab.is_disabled("Give the order")
   tab.click(role(:radio, "Gold"))
@@ -22,7 +22,7 @@ test "an order takes one card of each kind, and reads as a sentence" {
 }
 
 test "a refused order names the lowest shared step, and isn't counted" {
-  tab = open_tab("/")
+  tab = open_game()
   give(tab, "Gold", "Double")
   expect status(tab)
     == "Refused: two people would share step 2. They are the blue guest who is already there and the gold guest with ticket 1."
@@ -32,7 +32,7 @@ test "a refused order names the lowest shared step, and isn't counted" {
 }
 
 test "orders can be undone, redone and cleared" {
-  tab = open_tab("/")
+  tab = open_game()
   give(tab, "Blue", "Double")
   give(tab, "Blue", "Double, less 1")
   pick(tab, "Gold", "Double")
@@ -46,7 +46,7 @@ test "orders can be undone, redone and cleared" {
 
 test "the guests take 15 orders and no more" {
   set_time_limit(120s)
-  tab = open_tab("/")
+  tab = open_game()
   for _ in 0..15 { give(tab, "Blue", "Double") }
   pick(tab, "Blue", "Double")
   expect tab.is_disabled("Give the order")
@@ -57,7 +57,7 @@ test "the guests take 15 orders and no more" {
 }
 
 test "the seating plan shows the goal, the seating so far and each crowd's sequence" {
-  tab = open_tab("/")
+  tab = open_game()
   expect tab.texts(css(".crowds li"))
     == ["Blue 1, 2, 3, … n", "Gold waiting, with tickets 1, 2, 3, …"]
   expect status(tab) == "Not there yet. Step 1 wants gold, but has blue."
@@ -73,7 +73,7 @@ test "the seating plan shows the goal, the seating so far and each crowd's seque
 }
 
 test "making the pattern solves the level, until an order is undone" {
-  tab = open_tab("/")
+  tab = open_game()
   give(tab, "Blue", "Double")
   give(tab, "Gold", "Double, less 1")
   expect status(tab) == "The pattern holds on every step, from the first one up, for ever."

@@ -3,7 +3,8 @@ import extra/undo
 import ./rules/attempt { Attempt }
 import ./rules/levels { levels }
 import ./rules/order { Move, Order, Who }
-import ./rules/stairs { Refusal }
+import ./rules/stairs { Refusal, Stairs }
+import ./scene/march
 
 pub var attempt = Attempt(levels[0].start())
 pub var who: Who? = none
@@ -18,6 +19,7 @@ pub live goal = @level.puzzle?.goal
 pub live flaw = if @goal is some(goal) { goal.first_flaw(@attempt.stairs) } else { none }
 pub live is_solved = @goal is not none and @flaw is none
 pub live order = order_of(@who, @move)
+pub live rehearsal = @order.map(picked => @attempt.stairs.rehearse(picked))
 pub live can_give = @order is not none and @attempt.has_orders_left() and not @is_solved
 pub live can_undo = @history.can_undo()
 pub live can_redo = @history.can_redo()
@@ -41,23 +43,35 @@ pub fn give_order() {
   picked = @order else return
   before = copy @attempt
   @refusal = @attempt.give(picked)
-  if @refusal is not none { return }
+  if @refusal is not none {
+    march.falter(before.stairs, before.stairs.rehearse(picked))
+    return
+  }
+
   @history.record(before)
-  put_cards_back()
+  follow_change(before.stairs)
 }
 
 pub fn take_back() {
-  if @history.undo(edit @attempt) { put_cards_back() }
+  before = copy @attempt.stairs
+  if @history.undo(edit @attempt) { follow_change(before) }
 }
 
 pub fn give_again() {
-  if @history.redo(edit @attempt) { put_cards_back() }
+  before = copy @attempt.stairs
+  if @history.redo(edit @attempt) { follow_change(before) }
 }
 
 pub fn start_over() {
+  before = copy @attempt.stairs
   @attempt = Attempt(@level.start())
   @history.clear()
+  follow_change(before)
+}
+
+fn follow_change(before: Stairs) {
   put_cards_back()
+  march.go(before, @attempt.stairs)
 }
 
 fn put_cards_back() {

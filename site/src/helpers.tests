@@ -1,4 +1,12 @@
-import test_tabs { BrowserTab, css, role }
+import test_tabs { BrowserTab, css, open_blank_tab, role }
+
+// Without motion, every movement ends at once.
+pub fn open_game(has_motion: Bool = false) -> BrowserTab {
+  tab = open_blank_tab()
+  tab.set_reduced_motion(not has_motion)
+  tab.visit("/")
+  tab
+}
 
 pub fn pick(tab: BrowserTab, who: Str, move: Str) {
   tab.click(role(:radio, who))
@@ -13,3 +21,17 @@ pub fn give(tab: BrowserTab, who: Str, move: Str) {
 pub fn status(tab: BrowserTab) -> Text { tab.texts(css(".notice p"))[0] }
 
 pub fn orders(tab: BrowserTab) -> List<Text> { tab.texts(css(".logbook li")) }
+
+// The x in an element's "translate(x y)".
+pub fn drawn_x(tab: BrowserTab, selector: Str) -> F64 {
+  transform = tab.attribute(css(selector), "transform") else panic("there's no transform")
+  (x, _) = (transform.strip_prefix("translate(") else "").cut(' ')
+  x.to_float() else panic("the transform has another form")
+}
+
+// Whether a guest, such as "blue 3", is drawn on the step.
+pub fn stands_on(tab: BrowserTab, guest: Str, step: Int) -> Bool {
+  drawn_x(tab, "[data-step='{step}']")
+    < drawn_x(tab, "[data-guest='{guest}']")
+    < drawn_x(tab, "[data-step='{step + 1}']")
+}

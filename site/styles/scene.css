@@ -32,3 +32,13 @@
 .skin-2 { fill: #f0be94 }
 .skin-3 { fill: #99633f }
 .skin-4 { fill: #e0a878 }
+
+.ticket { fill: var(--crowd); font-size: 26px; font-weight: 600 }
+.queue-tail { fill: var(--crowd); opacity: 0.6; mask: repeating-linear-gradient(90deg, #000 0 3px, #0000 0 5px) }
+.arrow { animation: appear 0.25s }
+.shaft { fill: none; stroke: var(--crowd); stroke-width: 1.6; opacity: 0.85 }
+.head { fill: var(--crowd) }
+.arrow.at-fault { --crowd: var(--alarm) }
+.at-fault .shaft { stroke-width: 3.5; opacity: 1 }
+.scene:has(.at-fault) .arrow:not(.at-fault) { opacity: 0.3 }
+@keyframes appear { from { opacity: 0 } }

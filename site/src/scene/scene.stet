@@ -1,19 +1,20 @@
 // The picture of the staircase.
 import page
-import ../rules/crowd { Color, Place }
-import ../rules/pattern { Pattern }
-import ../rules/stairs { Stairs }
+import ../game
 import ./backdrop { Backdrop, Summit }
-import ./figure { Figure }
+import ./guests { Arrows, Guests }
+import ./march
 import ./perspective { Perspective }
 import ./steps { Steps }
-
-const queue_length = 48
 
 var width = 1280.0
 var height = 460.0
 
 live perspective = Perspective { width: @width, height: @height }
+
+// The steps show the old seating until the guests have landed.
+live settled = march.current?.from else game.attempt.stairs
+live destination = march.current?.to else game.attempt.stairs.crowds
 
 task follow_size {
   await page.watch_rect("#scene", found => {
@@ -23,30 +24,26 @@ task follow_size {
   })
 }
 
-pub view Scene(stairs: Stairs, goal: Pattern?) {
-  live span = @perspective.span()
-
+pub view Scene() {
   <div id="scene" class="scene">
     <svg viewBox="0 0 {@width} {@height}" role="img" aria-label="The endless staircase">
       <Backdrop perspective={@perspective}/>
-      <Steps perspective={@perspective} stairs={stairs} goal={goal}/>
-      for color in Color.all {
-        for number in reverse 1..=queue_length {
-          <Standing stairs={stairs} place={Place { line: :queue(color), number }}/>
-        }
-      }
-      for number in reverse @span.low..=@span.high {
-        <Standing stairs={stairs} place={Place { line: :stairs, number }}/>
+      <Steps perspective={@perspective} stairs={@settled} goal={game.goal}/>
+      <Guests
+        perspective={@perspective}
+        from={@settled}
+        to={@destination}
+        progress={march.progress}
+      />
+      if game.rehearsal is some(to) {
+        <Arrows
+          perspective={@perspective}
+          from={game.attempt.stairs}
+          to={to}
+          refusal={game.refusal}
+        />
       }
       <Summit perspective={@perspective}/>
     </svg>
   </div>
-}
-
-view Standing(stairs: Stairs, place: Place) {
-  guest = stairs.guest_at(place) else return
-
-  <g class="guest color-{guest.color.name}" transform={@perspective.spot(place).transform()}>
-    <Figure guest={guest}/>
-  </g>
 }
