@@ -4,6 +4,7 @@ import ./desk/hand { Hand }
 import ./desk/logbook { Logbook }
 import ./desk/status { Status }
 import ./game
+import ./scene/lift { Lift }
 import ./scene/scene { Scene }
 
 view Page() {
@@ -15,6 +16,7 @@ view Page() {
         <p class="story">{game.level.story}</p>
       </header>
       <Scene/>
+      <Lift/>
     </div>
     <Status/>
     <div class="desk">

@@ -4,6 +4,7 @@ import ./rules/attempt { Attempt }
 import ./rules/levels { levels }
 import ./rules/order { Move, Order, Who }
 import ./rules/stairs { Refusal, Stairs }
+import ./scene/camera
 import ./scene/march
 
 pub var attempt = Attempt(levels[0].start())
@@ -20,6 +21,7 @@ pub live flaw = if @goal is some(goal) { goal.first_flaw(@attempt.stairs) } else
 pub live is_solved = @goal is not none and @flaw is none
 pub live order = order_of(@who, @move)
 pub live rehearsal = @order.map(picked => @attempt.stairs.rehearse(picked))
+pub live clash = if @refusal is some(:shared_step(step)) { step } else { none }
 pub live can_give = @order is not none and @attempt.has_orders_left() and not @is_solved
 pub live can_undo = @history.can_undo()
 pub live can_redo = @history.can_redo()
@@ -45,6 +47,7 @@ pub fn give_order() {
   @refusal = @attempt.give(picked)
   if @refusal is not none {
     march.falter(before.stairs, before.stairs.rehearse(picked))
+    camera.bring_into_view(@clash else 1)
     return
   }
 
@@ -72,6 +75,12 @@ pub fn start_over() {
 fn follow_change(before: Stairs) {
   put_cards_back()
   march.go(before, @attempt.stairs)
+  if @is_solved {
+    camera.tour()
+  } else if @goal is some(goal) and goal.first_flaw(before) is none {
+    // The win has been taken back, so its tour is over.
+    camera.return_to_foot()
+  }
 }
 
 fn put_cards_back() {

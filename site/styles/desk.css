@@ -53,7 +53,7 @@
 .logbook li::before { content: counter(order) " "; font-weight: 400; color: #6a6391 }
 .tools { display: flex; gap: 0.4rem; margin-top: auto }
 
-.game button:not(.lamp, .plain) { background: #ffffff14; border-color: #ffffff24; color: var(--paper) }
+button:where(:not(.lamp, .plain)) { background: #ffffff14; border-color: #ffffff24; color: var(--paper) }
 .game button:not(.lamp, .plain):hover:enabled { background: #ffffff2b }
 button.lamp { background: var(--lamp); border-color: transparent; color: var(--ink); font-weight: 700; min-height: 2.6rem; padding-inline: 1.1rem }
 button.lamp:hover:enabled { background: #fff0cc }

@@ -1,12 +1,19 @@
 /* The picture of the staircase. */
 .scene { position: absolute; inset: 0; overflow: hidden; user-select: none }
-.scene > svg { display: block; width: 100%; height: 100% }
+.scene > svg { display: block; width: 100%; height: 100%; touch-action: pan-y; cursor: grab }
+.scene > svg:active { cursor: grabbing }
 .scene text { text-anchor: middle }
 
 .star { fill: #fff }
 .far-hills { fill: #6a3f7c }
 .near-hills { fill: #43306a }
 .lawn { fill: #272252 }
+.cloud { fill: #c9a6e8; opacity: 0.35 }
+.moon { fill: #d9d5ee }
+.crater { fill: #b9b3d9 }
+.planet { fill: #d99a78 }
+.band { fill: none; stroke: #b9735f; stroke-width: 7 }
+.ring { fill: none; stroke: #f2d9b0; stroke-width: 9 }
 
 .side { fill: #ded2ea }
 .riser { fill: #9d8ec0 }
@@ -42,3 +49,19 @@
 .at-fault .shaft { stroke-width: 3.5; opacity: 1 }
 .scene:has(.at-fault) .arrow:not(.at-fault) { opacity: 0.3 }
 @keyframes appear { from { opacity: 0 } }
+
+/* The flag itself is the pole, and the sign sits on top of it. */
+.flag { position: absolute; z-index: 2; height: 1.1rem; border-left: 2px solid var(--sign); translate: -1px -100%; pointer-events: none; animation: appear 0.3s; --sign: var(--paper) }
+.flag.clash { --sign: var(--alarm) }
+.flag span {
+  position: absolute; bottom: 100%; padding: 0.3rem 0.65rem; border-radius: 0.5rem;
+  background: var(--sign); color: var(--ink); font-size: 0.8rem; line-height: 1.25; text-align: center; white-space: nowrap;
+}
+.flag b { display: block; font-size: 1rem }
+
+.lift { position: absolute; right: 1.75rem; top: 32%; display: grid; gap: 0.25rem; width: 8.5rem }
+.game .lift :is(button, input) { min-height: 1.8rem; height: 1.8rem; padding-block: 0; font-size: 0.8rem; background: #14122eb3; border: 1px solid #ffffff30 }
+.lift form { position: relative; display: flex; flex-direction: row; gap: 0.25rem }
+.lift input { width: 0; min-width: 0; flex: 1; padding-inline: 0.5rem }
+.lift form button { padding-inline: 0.45rem }
+.game .lift [role=alert] { position: absolute; z-index: 2; top: 2.1rem; right: 0; width: 10rem; padding: 0.3rem 0.5rem; border-radius: 0.4rem; background: var(--alarm); color: var(--ink); font-size: 0.8rem }

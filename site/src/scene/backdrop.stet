@@ -1,6 +1,6 @@
 // The sky and the land. None of it has a bearing on the game.
 import random
-import ./perspective { Perspective }
+import ./perspective { Perspective, Spot }
 
 // A star's place is a fraction of the picture's width and height.
 data Star { x: F64, y: F64, radius: F64 }
@@ -20,13 +20,31 @@ fn scatter_stars() -> List<Star> {
   scattered
 }
 
+type SightKind = cloud | moon | planet
+
+// A sight is at `x` and `y` when the camera is at its altitude.
+data Sight { kind: SightKind, altitude: F64, x: F64, y: F64 }
+
+const sights = [
+  Sight { kind: :cloud, altitude: 1.8, x: 0.5, y: 0.8 },
+  Sight { kind: :cloud, altitude: 3.0, x: 0.48, y: 0.18 },
+  Sight { kind: :cloud, altitude: 3.0, x: 0.72, y: 0.68 },
+  Sight { kind: :moon, altitude: 6.0, x: 0.68, y: 0.72 },
+  Sight { kind: :planet, altitude: 12.0, x: 0.66, y: 0.73 },
+]
+
 pub view Backdrop(perspective: Perspective) {
+  // This is the number of zeros in the nearest step's number.
+  live altitude = perspective.camera.log10()
+
   <defs>
-    <linearGradient id="dusk" x2="0" y2="1">
-      <stop offset="0" stop-color="#15163f"/>
-      <stop offset="0.36" stop-color="#35296b"/>
-      <stop offset="0.58" stop-color="#7b4585"/>
-      <stop offset="0.76" stop-color="#e58a7b"/>
+    // The sunset sinks out of the picture as the camera rises.
+    <linearGradient id="dusk" x2="0" y1={@altitude / 9.0 - 1.0} y2={@altitude / 9.0 + 1.0}>
+      <stop offset="0" stop-color="#07071c"/>
+      <stop offset="0.5" stop-color="#15163f"/>
+      <stop offset="0.68" stop-color="#35296b"/>
+      <stop offset="0.79" stop-color="#7b4585"/>
+      <stop offset="0.88" stop-color="#e58a7b"/>
     </linearGradient>
     <radialGradient id="glow">
       <stop offset="0" stop-color="#fff8e0"/>
@@ -37,6 +55,17 @@ pub view Backdrop(perspective: Perspective) {
   </defs>
   <rect width="100%" height="100%" fill="url(#dusk)"/>
   <Stars/>
+  for i, sight in sights key i {
+    // Each sight slides by as the camera passes its altitude.
+    passed = (@altitude - sight.altitude) * 0.5
+    if passed.abs() > 1.2 or @altitude == 0.0 { continue }
+    spot = Spot {
+      x: perspective.width * (sight.x - passed * 0.6),
+      y: perspective.height * (sight.y + passed),
+      scale: perspective.step_width() / 70.0,
+    }
+    <g transform={spot.transform()} opacity={min(@altitude, 1.0)}><Drawing kind={sight.kind}/></g>
+  }
   <g transform={perspective.ground().transform()}>
     <Land width={perspective.width} height={perspective.height} horizon={perspective.horizon()}/>
   </g>
@@ -49,8 +78,29 @@ view Stars() {
       cx="{(star.x * 100.0).to_fixed(1)}%"
       cy="{(star.y * 100.0).to_fixed(1)}%"
       r={star.radius}
-      opacity={max(0.85 - star.y * 1.2, 0.12)}
+      opacity={max(0.85 - star.y * 1.2, 0.25)}
     />
+  }
+}
+
+view Drawing(kind: SightKind) {
+  match kind {
+    :cloud => <path
+      class="cloud"
+      d="M-90 20a20 20 0 0 1 8-39 32 32 0 0 1 56-14 40 40 0 0 1 72 8 24 24 0 1 1 16 45Z"
+    />
+    :moon => {
+      <circle class="moon" r="62"/>
+      <circle class="crater" cx="-22" cy="-18" r="13"/>
+      <circle class="crater" cx="24" cy="14" r="17"/>
+      <circle class="crater" cx="-16" cy="32" r="8"/>
+    }
+    :planet => <g transform="rotate(-16)">
+      <ellipse class="ring" rx="112" ry="24"/>
+      <circle class="planet" r="56"/>
+      <path class="band" d="M-50-22q50 14 100 0M-55 2q55 15 110 0"/>
+      <path class="ring" d="M-112 0a112 24 0 0 0 224 0"/>
+    </g>
   }
 }
 

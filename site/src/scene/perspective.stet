@@ -21,7 +21,7 @@ pub fn Spot.shifted(self, right: F64, down: F64) -> Spot {
 // The size is in pixels, and `camera` is the step that's drawn nearest, at the bottom left.
 pub data Perspective { width: F64, height: F64, camera: F64 = 1.0 }
 
-fn Perspective.step_width(self) -> F64 { min(@width / 18.0, @height / 6.2).clamp(42.0, 96.0) }
+pub fn Perspective.step_width(self) -> F64 { min(@width / 18.0, @height / 6.2).clamp(42.0, 96.0) }
 
 pub fn Perspective.summit(self) -> Spot { Spot { x: @width * 0.95, y: @height * 0.1, scale: 0.0 } }
 
@@ -54,6 +54,17 @@ fn Perspective.recede(self, spot: Spot, steps: F64) -> Spot {
 
 // The front left corner of a step's tread.
 pub fn Perspective.corner(self, step: Int) -> Spot { @recede(@foot(), F64(step) - @camera) }
+
+// The step that's drawn at `x`, or none past the summit and before the first step.
+pub fn Perspective.step_at(self, x: F64) -> Int? {
+  if x >= @summit().x { return none }
+  ahead = @steps_to_grow((@summit().x - @foot().x) / (@summit().x - x))
+  step = try (@camera + ahead).floor().to_int()
+  if step >= 1 { step } else { none }
+}
+
+// How many steps the camera has to climb for the picture to grow by `factor`.
+pub fn Perspective.steps_to_grow(self, factor: F64) -> F64 { -factor.ln() / @shrink().ln() }
 
 // Where the top left corner of the landscape has got to, as the camera leaves the ground.
 pub fn Perspective.ground(self) -> Spot {
@@ -92,6 +103,6 @@ pub data Span { low: Int, high: Int }
 // The steps that are in the picture, and more than about a pixel wide.
 pub fn Perspective.span(self) -> Span {
   nearest = @camera.floor().to_int() else panic("the camera is lost")
-  count = ((1.2 / @step_width()).ln() / @shrink().ln()).to_int_clamped(10, 90)
+  count = @steps_to_grow(@step_width() / 1.2).to_int_clamped(10, 90)
   Span { low: max(nearest - 2, 1), high: nearest + count }
 }

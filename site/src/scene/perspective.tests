@@ -19,3 +19,11 @@ test "a person stands on their own step" {
     < view.spot(Place { line: :stairs, number: step }).x
     < view.corner(step + 1).x
 }
+
+test "the step under a point is the one that's drawn there" {
+  view = Perspective { width: 1200.0, height: 450.0, camera: 500.25 }
+  step = each(500..540)
+  expect view.step_at(view.corner(step).shifted(5.0, 0.0).x) == step
+  expect view.step_at(view.corner(step).shifted(95.0, 0.0).x) == step
+  expect view.step_at(1199.0) is none and Perspective { ..view, camera: 1.0 }.step_at(0.0) is none
+}

@@ -1,7 +1,10 @@
 // The picture of the staircase.
 import page
+import extra/gestures
 import ../game
 import ./backdrop { Backdrop, Summit }
+import ./camera
+import ./flag { Flag }
 import ./guests { Arrows, Guests }
 import ./march
 import ./perspective { Perspective }
@@ -9,8 +12,9 @@ import ./steps { Steps }
 
 var width = 1280.0
 var height = 460.0
+var pointers = gestures.Pointers.new()
 
-live perspective = Perspective { width: @width, height: @height }
+live perspective = Perspective { width: @width, height: @height, camera: camera.position }
 
 // The steps show the old seating until the guests have landed.
 live settled = march.current?.from else game.attempt.stairs
@@ -24,9 +28,37 @@ task follow_size {
   })
 }
 
+// Dragging pulls the stairs along, and pinching zooms up them.
+fn follow(motion: gestures.Motion) {
+  camera.climb(
+    @perspective.steps_to_grow(motion.scale) - motion.dx * 1.5 / @perspective.step_width()
+  )
+}
+
+// Turning the wheel up and down is left to scroll the page.
+fn follow_wheel(event: PointerEvent) {
+  if not event.ctrl and event.dx.abs() <= event.dy.abs() { return }
+  event.prevent_default()
+  follow(gestures.wheel(event))
+}
+
+fn toggle_flag(x: F64) {
+  step = @perspective.step_at(x)
+  camera.flag(if step == camera.flagged { none } else { step })
+}
+
 pub view Scene() {
   <div id="scene" class="scene">
-    <svg viewBox="0 0 {@width} {@height}" role="img" aria-label="The endless staircase">
+    <svg
+      viewBox="0 0 {@width} {@height}"
+      role="img"
+      aria-label="The endless staircase"
+      on.pointerdown={@pointers.press(event)}
+      on.pointermove={if @pointers.move(event) is some(motion) { follow(motion) }}
+      on.pointerup={if @pointers.lift(event) { toggle_flag(event.x) }}
+      on.pointercancel={@pointers.cancel(event)}
+      on.wheel={follow_wheel(event)}
+    >
       <Backdrop perspective={@perspective}/>
       <Steps perspective={@perspective} stairs={@settled} goal={game.goal}/>
       <Guests
@@ -45,5 +77,8 @@ pub view Scene() {
       }
       <Summit perspective={@perspective}/>
     </svg>
+    if (camera.flagged else game.clash) is some(step) {
+      <Flag perspective={@perspective} stairs={@settled} step={step} is_clash={game.clash == step}/>
+    }
   </div>
 }

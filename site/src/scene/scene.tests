@@ -1,7 +1,14 @@
-import test_tabs { css, wait }
-import ../helpers { give, open_game, pick, stands_on }
+import test_tabs { BrowserTab, becomes_true, css, role, wait }
+import ../helpers { drawn_x, give, open_game, pick, stands_on }
 
 with test_tabs
+
+fn flag(tab: BrowserTab) -> List<Text> { tab.texts(css(".flag")) }
+
+fn look_at(tab: BrowserTab, step: Str) {
+  tab.type("Step to look at", step)
+  tab.click("Go to that step")
+}
 
 test "each guest is drawn on the step that they were sent to" {
   tab = open_game()
@@ -41,4 +48,70 @@ test "arrows show where the picked order leads, and mark the trip that gets it r
   expect tab.attribute(css(".at-fault"), "data-trip") == "1 to 2"
   wait(2s)
   expect stands_on(tab, "gold 2", 3)
+}
+
+test "a solved level is shown holding far up the stairs, and undoing it comes back down" {
+  set_time_limit(120s)
+  tab = open_game(has_motion: true)
+  tab.set_frame_rate(4)
+  give(tab, "Blue", "Double")
+  give(tab, "Gold", "Double, less 1")
+  expect becomes_true(5s, () => flag(tab) == ["Step 1,000 has blue guest no. 500"])
+  expect becomes_true(5s, () => flag(tab) == ["Step 1,000,000 has blue guest no. 500,000"])
+  expect stands_on(tab, "gold 500001", 1_000_001)
+  tab.click("Undo")
+  wait(8s)
+  expect flag(tab).is_empty() and tab.is_disabled("First step")
+}
+
+test "any step up to a trillion can be looked at" {
+  tab = open_game()
+  give(tab, "Blue", "Double, less 1")
+  look_at(tab, " 123,456,789")
+  expect flag(tab) == ["Step 123,456,789 has blue guest no. 61,728,395"]
+  expect tab.texts(css("[data-step='123456789'] .step-number")) == ["…789"]
+  tab.click("Trillion")
+  expect flag(tab) == ["Step 1,000,000,000,000 is empty"]
+  expect stands_on(tab, "blue 500000000001", 1_000_000_000_001)
+  tab.click("First step")
+  expect stands_on(tab, "blue 1", 1) and flag(tab).is_empty()
+}
+
+test "a step that doesn't exist is turned down" {
+  set_time_limit(120s)
+  tab = open_game()
+  for text in ["", "0", "-4", "2.5", "ten", "1000000000001", "9".repeat(30)] {
+    look_at(tab, text)
+    expect tab.is_visible("Type a whole number from 1 to a trillion.")
+    expect tab.is_disabled("First step")
+  }
+
+  look_at(tab, "7")
+  expect not tab.is_visible(role(:alert)) and flag(tab) == ["Step 7 has blue guest no. 7"]
+}
+
+test "a refusal brings the shared step into view" {
+  set_time_limit(120s)
+  tab = open_game()
+  for _ in 0..6 { give(tab, "Blue", "Double") }
+  give(tab, "Gold", "Double")
+  expect flag(tab) == ["Step 64 has no room"] and not tab.is_disabled("First step")
+  expect tab.attribute(css(".at-fault"), "data-trip") == "32 to 64"
+}
+
+test "a click flags a step, and a drag climbs but never goes below the first step" {
+  tab = open_game()
+  picture = css(".scene > svg")
+  tab.point_at(picture, drawn_x(tab, "[data-guest='blue 5']"), 300.0)
+  tab.pointer_down()
+  tab.pointer_up()
+  expect flag(tab) == ["Step 5 has blue guest no. 5"]
+
+  tab.point_at(picture, 600.0, 300.0)
+  tab.pointer_down()
+  tab.point_at(picture, 400.0, 300.0)
+  expect not tab.is_disabled("First step")
+  tab.point_at(picture, 900.0, 300.0)
+  tab.pointer_up()
+  expect tab.is_disabled("First step") and flag(tab) == ["Step 5 has blue guest no. 5"]
 }
