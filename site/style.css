@@ -3,6 +3,7 @@
 @import "./styles/scene.css";
 @import "./styles/desk.css";
 @import "./styles/cards.css";
+@import "./styles/dialogs.css";
 
 @palette { color: #8f7bff }
 

@@ -4,17 +4,14 @@ import ./desk/hand { Hand }
 import ./desk/logbook { Logbook }
 import ./desk/status { Status }
 import ./game
+import ./heading { Heading }
 import ./scene/lift { Lift }
 import ./scene/scene { Scene }
 
 view Page() {
   <main class="game">
     <div class="stage">
-      <header class="heading">
-        <h1>"Room on the Endless Stairs"</h1>
-        <h2>{game.level.title}</h2>
-        <p class="story">{game.level.story}</p>
-      </header>
+      <Heading/>
       <Scene/>
       <Lift/>
     </div>

@@ -1,13 +1,19 @@
 // The state of play: the level, the attempt at it, and the cards that have been picked.
+import storage
 import extra/undo
 import ./rules/attempt { Attempt }
 import ./rules/levels { levels }
 import ./rules/order { Move, Order, Who }
+import ./rules/scores { Scores }
 import ./rules/stairs { Refusal, Stairs }
 import ./scene/camera
 import ./scene/march
 
-pub var attempt = Attempt(levels[0].start())
+live saved = storage.slot("endless-stairs-scores", Scores {})
+pub live scores = @saved.value
+
+pub var level_index = @scores.first_unsolved(levels)
+pub var attempt = Attempt(levels[@level_index].start())
 pub var who: Who? = none
 pub var move: Move? = none
 var history = undo.History<Attempt>.new()
@@ -15,7 +21,7 @@ var history = undo.History<Attempt>.new()
 // Why the picked cards were refused. It lasts until they or the stairs change.
 pub var refusal: Refusal? = none
 
-pub live level = levels[0]
+pub live level = levels[@level_index]
 pub live goal = @level.puzzle?.goal
 pub live flaw = if @goal is some(goal) { goal.first_flaw(@attempt.stairs) } else { none }
 pub live is_solved = @goal is not none and @flaw is none
@@ -28,6 +34,15 @@ pub live can_redo = @history.can_redo()
 
 fn order_of(picked_who: Who?, picked_move: Move?) -> Order? {
   Order { who: try picked_who, move: try picked_move }
+}
+
+pub fn open_level(index: Int) {
+  @level_index = index
+  @attempt = Attempt(@level.start())
+  @history.clear()
+  put_cards_back()
+  march.halt()
+  camera.reset()
 }
 
 pub fn pick_who(card: Who) {
@@ -76,11 +91,17 @@ fn follow_change(before: Stairs) {
   put_cards_back()
   march.go(before, @attempt.stairs)
   if @is_solved {
+    save_score()
     camera.tour()
   } else if @goal is some(goal) and goal.first_flaw(before) is none {
     // The win has been taken back, so its tour is over.
     camera.return_to_foot()
   }
+}
+
+fn save_score() {
+  (id, order_count) = (copy @level.id, @attempt.orders.size)
+  @saved.change(it => it.record(id, order_count))
 }
 
 fn put_cards_back() {

@@ -35,3 +35,10 @@ pub fn stands_on(tab: BrowserTab, guest: Str, step: Int) -> Bool {
     < drawn_x(tab, "[data-guest='{guest}']")
     < drawn_x(tab, "[data-step='{step + 1}']")
 }
+
+pub fn choose_level(tab: BrowserTab, number: Int) {
+  tab.click(css(".masthead button:first-of-type"))
+  tab.click(css(".level:nth-child({number})"))
+}
+
+pub fn title(tab: BrowserTab) -> Text { tab.texts(css("#level-title"))[0] }

@@ -9,3 +9,7 @@ html, body { background: var(--night); color: var(--paper) }
 .heading h1 { font: 600 0.75rem/2rem var(--font-sans); letter-spacing: 0.14em; text-transform: uppercase; color: var(--lamp) }
 .game .heading h2 { font-family: var(--font-heading); font-size: 2.25rem; font-weight: 500; line-height: 1.15; margin-block: 0.2rem 0.35rem }
 .story { max-width: 26rem; font-size: 1rem; line-height: 1.4; color: #ddd8f7 }
+.masthead { display: flex; flex-wrap: wrap; align-items: center; gap: 0 0.5rem }
+.game .masthead h1 { margin-right: 0.5rem }
+.masthead button { min-height: 1.8rem; padding: 0 0.6rem; font-size: 0.8rem; pointer-events: auto }
+.heading h2:focus { outline: none }

@@ -2,9 +2,15 @@
 import icons { Icon }
 import ../game
 import ../rules/level { Puzzle }
+import ../rules/levels { puzzle_count }
 
 pub view Applause(puzzle: Puzzle) {
   live count = game.attempt.orders.size
+
+  fn go_on() {
+    game.open_level(game.level_index + 1)
+    Window.focus("level-title")
+  }
 
   <section class="applause">
     <Stars count={puzzle.stars(@count)}/>
@@ -18,6 +24,10 @@ pub view Applause(puzzle: Puzzle) {
     </p>
     <div class="choices">
       <button on.click={game.start_over()}>"Play it again"</button>
+      <button class="lamp" autofocus on.click={go_on()}>
+        if game.level_index + 1 < puzzle_count { "Next level" } else { "On to free play" }
+        <Icon name={icons.arrow_right}/>
+      </button>
     </div>
   </section>
 }

@@ -42,11 +42,13 @@ view Strip(label: Str, seats: List<Color?>) {
 
   <div class="strip" role="img" aria-label="{label}: {@names}, and so on">
     <span>{label}</span>
-    for i, seat in seats key i {
-      <svg class="seat color-{seat?.name else "none"}" viewBox="-14 -14 28 28">
-        if seat is some(color) { <path class="badge-mark" d={badge_shape(color)}/> }
-      </svg>
-    }
+    for i, seat in seats key i { <Seat color={seat}/> }
     <span>"…"</span>
   </div>
+}
+
+pub view Seat(color: Color?) {
+  <svg class="seat color-{color?.name else "none"}" viewBox="-14 -14 28 28" aria-hidden="true">
+    if color is some(worn) { <path class="badge-mark" d={badge_shape(worn)}/> }
+  </svg>
 }

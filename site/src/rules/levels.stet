@@ -218,3 +218,5 @@ pub const levels: List<Level> = [
     ],
   },
 ]
+
+pub const puzzle_count = levels.count(level => level.puzzle is not none)

@@ -1,8 +1,6 @@
 import ./crowd { Color }
 import ./stairs { Stairs }
 
-const puzzle_count = 12
-
 fn puzzle_of(level: Level) -> Puzzle { level.puzzle else panic("the level has no puzzle") }
 
 fn hand(level: Level) -> List<Order> {

@@ -1,0 +1,116 @@
+import test_tabs { BrowserTab, css, role, wait }
+import ./helpers { choose_level, give, open_game, orders, pick, stands_on, status, title }
+import ./words
+
+with test_tabs
+
+fn solve_first_level(tab: BrowserTab) {
+  give(tab, "Blue", "Double")
+  give(tab, "Gold", "Double, less 1")
+}
+
+fn solve_velvet_rope(tab: BrowserTab) {
+  give(tab, "Everyone", "Double")
+  give(tab, "Everyone", "Down 1")
+  give(tab, "Gold", "Double")
+  give(tab, "Everyone", "Climb 3")
+}
+
+fn waste_four_orders(tab: BrowserTab) {
+  give(tab, "Everyone", "Climb 3")
+  for _ in 0..3 { give(tab, "Everyone", "Down 1") }
+}
+
+test "every level can be played through with its own cards" {
+  set_time_limit(300s)
+  tab = open_game()
+  for level in levels[..puzzle_count] {
+    expect title(tab) == level.title
+    for order in level.puzzle?.solution else [] {
+      give(tab, words.who_label(order.who), words.move_label(order.move))
+    }
+
+    expect tab.is_visible("These cards can't do it in fewer.")
+    tab.click(css(".applause .lamp"))
+  }
+
+  expect title(tab) == "Free play"
+  tab.click("Levels")
+  expect tab.is_visible("36 of 36 stars")
+}
+
+test "the best score outlasts a reload and a worse try, and play resumes at the next level" {
+  set_time_limit(120s)
+  tab = open_game()
+  solve_first_level(tab)
+  tab.reload()
+  expect title(tab) == "Mind the first step"
+
+  choose_level(tab, 5)
+  waste_four_orders(tab)
+  solve_velvet_rope(tab)
+  expect tab.is_visible("It can be done in 4.") and tab.is_visible(role(:img, "1 of 3 stars"))
+  tab.click("Play it again")
+  solve_velvet_rope(tab)
+  tab.click("Play it again")
+  waste_four_orders(tab)
+  solve_velvet_rope(tab)
+
+  tab.reload()
+  tab.click("Level 2 of 12")
+  expect tab.texts(css(".score"))[..5]
+    == ["best 2 · par 2", "par 3", "par 2", "par 3", "best 4 · par 4"]
+  expect tab.is_visible("6 of 36 stars") and tab.count(css(".level .earned")) == 6
+}
+
+test "two tabs add to the same scores" {
+  set_time_limit(120s)
+  (one, other) = (open_game(), open_game())
+  choose_level(other, 3)
+  give(other, "Everyone", "Climb 1")
+  solve_first_level(one)
+  give(other, "Everyone", "Halve")
+  expect title(one) == "Room for everyone"
+  one.reload()
+  one.click("Level 2 of 12")
+  expect one.is_visible("6 of 36 stars")
+}
+
+test "the game goes on if its scores are damaged or can't be saved" {
+  tab = open_game()
+  tab.store(:local, "endless-stairs-scores", "[oops")
+  tab.reload()
+  tab.set_storage_full(true)
+  solve_first_level(tab)
+  tab.click("Next level")
+  expect title(tab) == "Mind the first step"
+}
+
+test "changing level in mid-hop leaves nothing of the last one behind" {
+  set_time_limit(120s)
+  tab = open_game(has_motion: true)
+  tab.set_frame_rate(4)
+  solve_first_level(tab)
+  choose_level(tab, 4)
+  wait(4s)
+  expect orders(tab).is_empty() and tab.is_disabled("Undo") and tab.is_disabled("First step")
+  expect stands_on(tab, "gold 2", 6)
+  expect status(tab) == "Not there yet. Step 1 wants gold, but has blue."
+}
+
+test "choosing the level that's open keeps the attempt" {
+  tab = open_game()
+  give(tab, "Blue", "Double")
+  pick(tab, "Gold", "Double")
+  choose_level(tab, 1)
+  expect orders(tab) == ["Blue ×2"] and not tab.is_disabled("Give the order")
+}
+
+test "an order that would send someone below the first step is refused" {
+  tab = open_game()
+  choose_level(tab, 2)
+  give(tab, "Blue", "Down 1")
+  expect status(tab)
+    == "Refused: nobody may go below the first step. There would be nowhere to stand for the blue guest from step 1."
+  expect stands_on(tab, "blue 1", 1) and tab.attribute(css(".at-fault"), "data-trip") == "1 to 0"
+}

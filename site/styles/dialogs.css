@@ -1,0 +1,19 @@
+/* The dialogs. */
+dialog.sheet { width: min(52rem, 100vw - 1.5rem); max-width: none; background: var(--panel); color: var(--paper); border: 1px solid var(--edge) }
+dialog.sheet::backdrop { background: #0a0920b8 }
+.sheet header { display: flex; flex-direction: row; align-items: center; gap: 1rem; margin: 0 }
+.sheet h2 { font: 1.75rem var(--font-heading) }
+.game .sheet h2 { margin-right: auto }
+.earned-stars { color: var(--lamp) }
+
+.levels { display: grid; grid-template-columns: repeat(auto-fill, minmax(10.5rem, 1fr)); gap: 0.6rem }
+.levels .level {
+  display: grid; grid-template-columns: minmax(0, 1fr); gap: 0.5rem; padding: 0.7rem 0.8rem; text-align: left;
+  border: 1px solid var(--edge); border-radius: 0.6rem; background: var(--night);
+}
+.levels .level:hover { border-color: var(--faint) }
+.levels .level[aria-current=true] { border-color: var(--lamp) }
+.levels .level:last-child { grid-column: 1 / -1 }
+.sample { display: grid; grid-template-columns: repeat(10, minmax(0, 1fr)); gap: 2px }
+.sample .seat { width: 100%; height: auto }
+.score { display: flex; align-items: center; justify-content: space-between; font-size: 0.8rem; color: var(--faint) }
