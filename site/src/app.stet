@@ -1,3 +1,4 @@
+import widgets/shortcuts
 import ./desk/applause { Applause }
 import ./desk/chart { Chart }
 import ./desk/hand { Hand }
@@ -5,11 +6,17 @@ import ./desk/logbook { Logbook }
 import ./desk/status { Status }
 import ./game
 import ./heading { Heading }
+import ./keys
 import ./scene/lift { Lift }
 import ./scene/scene { Scene }
 
 view Page() {
-  <main class="game">
+  var listener = shortcuts.Listener()
+
+  <main
+    class="game"
+    on.keydown={if @listener.press(event, keys.commands) is some(shortcut) { keys.run(shortcut) }}
+  >
     <div class="stage">
       <Heading/>
       <Scene/>

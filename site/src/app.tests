@@ -1,5 +1,5 @@
 import test_tabs { css, role }
-import ./helpers { give, open_game, orders, pick, status }
+import ./helpers { give, open_game, orders, pick, status, title }
 
 with test_tabs
 
@@ -81,4 +81,45 @@ test "making the pattern solves the level, until an order is undone" {
   expect tab.is_visible(role(:img, "3 of 3 stars")) and not tab.is_visible("Give the order")
   tab.click("Undo")
   expect tab.is_visible("Give the order") and not tab.is_visible("Play it again")
+}
+
+test "a hint gives a nudge, and then picks the cards for someone who's on the right track" {
+  tab = open_game()
+  tab.click("Hint")
+  expect status(tab).starts_with("Hint: Make room first.")
+  tab.click("Pick the next cards")
+  tab.click("Give the order")
+  expect orders(tab) == ["Blue ×2"] and not status(tab).contains("Hint")
+
+  give(tab, "Blue", "Double")
+  tab.click("Hint")
+  expect status(tab).ends_with("Start over if you'd like to be shown the way.")
+  expect not tab.is_visible("Pick the next cards")
+}
+
+test "a level can be played by keyboard, and a solved one takes no more orders" {
+  tab = open_game()
+  for key in ["1", "q", "g", "2", "w"] { tab.press(key) }
+  tab.press_in(role(:radio, "Gold"), "enter")
+  expect orders(tab) == ["Blue ×2", "Gold ×2−1"] and tab.is_focused("Next level")
+  for key in ["1", "q", "g", "h"] { tab.press(key) }
+  expect orders(tab).size == 2 and tab.count(css(".arrow")) == 0
+  expect status(tab).starts_with("The pattern holds on every step")
+  tab.press("ctrl+z")
+  expect orders(tab) == ["Blue ×2"]
+  tab.press("ctrl+shift+z")
+  tab.press("enter")
+  expect title(tab) == "Mind the first step"
+}
+
+test "keys leave the cards alone while a number is typed or the help is open" {
+  tab = open_game()
+  tab.press_in("Step to look at", "1")
+  tab.click("How to play")
+  expect tab.has_text(css("dialog"), "One person to a step")
+  tab.press("1")
+  tab.press("escape")
+  expect tab.count(css("dialog")) == 0 and not tab.is_checked(role(:radio, "Blue"))
+  tab.press("1")
+  expect tab.is_checked(role(:radio, "Blue"))
 }

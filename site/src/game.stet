@@ -21,6 +21,8 @@ var history = undo.History<Attempt>.new()
 // Why the picked cards were refused. It lasts until they or the stairs change.
 pub var refusal: Refusal? = none
 
+pub var is_hint_open = false
+
 pub live level = levels[@level_index]
 pub live goal = @level.puzzle?.goal
 pub live flaw = if @goal is some(goal) { goal.first_flaw(@attempt.stairs) } else { none }
@@ -29,6 +31,8 @@ pub live order = order_of(@who, @move)
 pub live rehearsal = @order.map(picked => @attempt.stairs.rehearse(picked))
 pub live clash = if @refusal is some(:shared_step(step)) { step } else { none }
 pub live can_give = @order is not none and @attempt.has_orders_left() and not @is_solved
+pub live hint = if @is_hint_open { @level.puzzle?.hint } else { none }
+pub live suggestion = if @level.puzzle is some(puzzle) { puzzle.next_order(@attempt.orders) } else { none }
 pub live can_undo = @history.can_undo()
 pub live can_redo = @history.can_redo()
 
@@ -46,19 +50,34 @@ pub fn open_level(index: Int) {
 }
 
 pub fn pick_who(card: Who) {
+  if @is_solved { return }
   @who = card
   @refusal = none
 }
 
 pub fn pick_move(card: Move) {
+  if @is_solved { return }
   @move = card
   @refusal = none
+}
+
+pub fn toggle_hint() {
+  if @flaw is none { return }
+  @is_hint_open = not @is_hint_open
+  @refusal = none
+}
+
+pub fn pick_suggestion() {
+  suggested = @suggestion else return
+  pick_who(suggested.who)
+  pick_move(suggested.move)
 }
 
 pub fn give_order() {
   if not @can_give { return }
   picked = @order else return
   before = copy @attempt
+  @is_hint_open = false
   @refusal = @attempt.give(picked)
   if @refusal is not none {
     march.falter(before.stairs, before.stairs.rehearse(picked))
@@ -107,5 +126,6 @@ fn save_score() {
 fn put_cards_back() {
   @who = none
   @move = none
+  @is_hint_open = false
   @refusal = none
 }

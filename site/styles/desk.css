@@ -2,9 +2,10 @@
 .notice {
   display: flex; align-items: center; justify-content: center; gap: 0.25rem 0.75rem;
   min-height: 2.9rem; padding: 0.35rem 1.75rem;
-  background: var(--panel); border-block: 1px solid var(--edge); color: var(--faint);
+  background: var(--panel); border-block: 1px solid var(--edge); color: var(--faint); font-size: 0.95rem;
   transition: background 0.2s;
 }
+.notice button { flex: none; min-height: 1.8rem; padding: 0 0.6rem; font-size: 0.8rem }
 .notice strong { color: var(--paper) }
 .notice.refused { background: #56203a; border-color: var(--alarm); color: #ffdcd5 }
 .notice.solved { background: #17473f; border-color: #55dfae; color: #d3f7ea }

@@ -1,7 +1,7 @@
 /* The dialogs. */
-dialog.sheet { width: min(52rem, 100vw - 1.5rem); max-width: none; background: var(--panel); color: var(--paper); border: 1px solid var(--edge) }
+dialog.sheet { width: min(52rem, 100vw - 1.5rem); max-width: none; background: var(--panel); color: var(--paper); border: 1px solid var(--edge); border-radius: 1rem }
 dialog.sheet::backdrop { background: #0a0920b8 }
-.sheet header { display: flex; flex-direction: row; align-items: center; gap: 1rem; margin: 0 }
+.sheet header { display: flex; flex-direction: row; align-items: center; gap: 1rem; margin: 0 0 1rem }
 .sheet h2 { font: 1.75rem var(--font-heading) }
 .game .sheet h2 { margin-right: auto }
 .earned-stars { color: var(--lamp) }
@@ -17,3 +17,8 @@ dialog.sheet::backdrop { background: #0a0920b8 }
 .sample { display: grid; grid-template-columns: repeat(10, minmax(0, 1fr)); gap: 2px }
 .sample .seat { width: 100%; height: auto }
 .score { display: flex; align-items: center; justify-content: space-between; font-size: 0.8rem; color: var(--faint) }
+
+.help { margin-bottom: 1rem; display: flex; flex-wrap: wrap; align-items: start; gap: 1rem 2.5rem }
+.help ul { flex: 3 1 20rem; display: grid; gap: 0.9rem; margin: 0; padding: 0; list-style: none; font-size: 1rem; color: #ddd8f7 }
+.help b { color: var(--lamp) }
+.help dl { flex: 1 1 14rem; margin: 0 }

@@ -1,4 +1,5 @@
 // The line under the picture, which says how things stand.
+import icons { Icon }
 import ../game
 import ../rules/attempt { max_orders }
 import ../words { Notice }
@@ -6,6 +7,11 @@ import ../words { Notice }
 fn current_notice() -> Notice {
   if game.refusal is some(refusal) and game.order is some(order) {
     return words.explain_refusal(refusal, game.attempt.stairs, order)
+  }
+
+  if game.hint is some(hint) {
+    aside = if game.suggestion is none { " Start over if you'd like to be shown the way." } else { "" }
+    return Notice { headline: "Hint:", detail: hint + aside }
   }
 
   if game.is_solved {
@@ -34,5 +40,14 @@ pub view Status() {
 
   <div class="notice" class.refused={game.refusal is not none} class.solved={game.is_solved}>
     <p role="status"><strong>{@notice.headline}</strong> " {@notice.detail}"</p>
+    if game.is_hint_open and game.suggestion is not none {
+      <button on.click={game.pick_suggestion()}>"Pick the next cards"</button>
+    }
+    if game.flaw is not none {
+      <button aria-expanded={game.is_hint_open} on.click={game.toggle_hint()}>
+        <Icon name={icons.lightbulb}/>
+        "Hint"
+      </button>
+    }
   </div>
 }
