@@ -4,6 +4,7 @@
 @import "./styles/desk.css";
 @import "./styles/cards.css";
 @import "./styles/dialogs.css";
+@import "./styles/narrow.css";
 
 @palette { color: #8f7bff }
 

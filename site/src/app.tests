@@ -1,5 +1,5 @@
 import test_tabs { css, role }
-import ./helpers { give, open_game, orders, pick, status, title }
+import ./helpers { choose_level, give, open_game, orders, pick, status, title }
 
 with test_tabs
 
@@ -122,4 +122,19 @@ test "keys leave the cards alone while a number is typed or the help is open" {
   expect tab.count(css("dialog")) == 0 and not tab.is_checked(role(:radio, "Blue"))
   tab.press("1")
   expect tab.is_checked(role(:radio, "Blue"))
+}
+
+test "every card can be reached on a phone, a tablet and a laptop" {
+  set_time_limit(120s)
+  tab = open_game()
+  for level in [12, 13] {
+    choose_level(tab, level)
+    for width in [320, 390, 820, 1280] {
+      tab.resize(width, 800)
+      give(tab, "Everyone", "Climb 1")
+      expect not tab.overflows_horizontally(css("html"))
+    }
+
+    expect orders(tab).size == 4
+  }
 }

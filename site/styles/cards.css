@@ -1,12 +1,12 @@
 /* The hand of cards, and the sentence that they make. */
 .hand { grid-area: hand; display: flex; flex-direction: column; gap: 0.9rem; justify-content: space-between; max-width: none }
-.suits { display: flex; flex-wrap: wrap; justify-content: center; gap: 0.4rem 1.5rem }
-.suits fieldset { display: flex; flex-flow: row wrap; gap: 0.5rem; margin: 0; padding: 0; border: 0 }
+.suits { display: flex; flex-wrap: wrap; justify-content: center; gap: 0.2rem 1.4rem }
+.suits fieldset { min-width: 0; display: flex; flex-flow: row wrap; gap: 0.5rem; margin: 0; padding: 0; border: 0 }
 .suits legend { margin-bottom: 0.65rem; padding: 0 }
 
 .order-card {
   position: relative; display: grid; grid-template: 1fr 2rem / 1fr; place-items: center; gap: 0;
-  width: 4.6rem; height: 6.6rem; margin: 0; padding: 0.5rem 0.3rem 0.35rem;
+  width: 4.4rem; height: 6.6rem; margin: 0; padding: 0.5rem 0.3rem 0.35rem;
   border-radius: 0.6rem; background: var(--paper); color: var(--ink);
   outline: 1px solid #231d4530; outline-offset: -4px; box-shadow: 0 3px 8px #0007;
   transition: translate 0.15s, rotate 0.15s, box-shadow 0.15s;
@@ -18,18 +18,19 @@
 .order-card:has(:focus-visible) { outline: 3px solid #6a4dff }
 .suits fieldset:has(:checked) .order-card:not(:has(:checked), :hover) { opacity: 0.85 }
 
-.face { display: grid; place-items: center; font: 700 1.6rem/1 var(--font-heading); white-space: nowrap }
+.face { display: grid; place-items: center; font: 700 1.5rem/1 var(--font-heading); white-space: nowrap }
 .face svg { width: 2.9rem; height: 3.5rem }
 .face small { font-size: 1.1rem; color: inherit; font-weight: inherit }
 .face .legs { stroke: var(--ink) }
 .name { font-size: 0.76rem; font-weight: 600; line-height: 1.1; text-align: center }
 
-.large .order-card { width: 4.1rem; height: 4.1rem; padding: 0.25rem 0.15rem; grid-template-rows: 1fr 1.6rem }
+.large .order-card { width: 3.95rem; height: 3.7rem; padding: 0.2rem 0.3rem; outline-offset: -3px; grid-template-rows: 1fr 1.6rem }
 .large .face { font-size: 1.2rem }
-.large .face svg { height: 1.9rem }
+.large .face svg { height: 1.7rem }
 .large .face small { font-size: 0.95rem }
 .large .name { font-size: 0.7rem }
-.large legend { margin-bottom: 0.3rem }
+.large legend { margin-bottom: 0.2rem }
+.large fieldset { width: 39.55rem; max-width: 100% }
 
 .announcement {
   display: flex; align-items: center; justify-content: space-between; gap: 0.5rem 1rem;
@@ -38,4 +39,4 @@
 }
 .announcement button { flex: none }
 .sentence { font: 1.15rem/1.2 var(--font-heading) }
-.sentence i { color: var(--faint); text-decoration: underline dotted; text-underline-offset: 0.25em }
+.sentence i { color: var(--faint) }

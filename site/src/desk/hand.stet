@@ -73,12 +73,14 @@ view WhoFace(who: Who) {
 }
 
 view Sentence() {
+  live who = game.who.map(words.who_phrase) else "…"
+  live move = game.move.map(words.move_phrase) else "…"
+
   <p class="sentence">
-    if game.who is some(who) { "“{words.who_phrase(who)}, " } else { "“" <i>"Pick who"</i> ", " }
-    if game.move is some(move) {
-      "{words.move_phrase(move)}!”"
+    if game.who is none and game.move is none {
+      <i>"Pick one card of each kind to make an order."</i>
     } else {
-      <i>"pick what they do"</i> "!”"
+      "“{@who}, {@move}!”"
     }
   </p>
 }

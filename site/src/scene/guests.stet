@@ -41,7 +41,8 @@ pub view Guests(perspective: Perspective, from: Stairs, to: List<Crowd>, progres
       transform={hop.at(progress).transform()}
     >
       <Figure guest={trip.guest}/>
-      if trip.to.line != :stairs and trip.guest.ticket <= numbered_tickets {
+      // The queues behind the front one have no room for numbers.
+      if trip.to.line == :queue(:gold) and trip.guest.ticket <= numbered_tickets {
         <text class="ticket" y="30">"{trip.guest.ticket}"</text>
       }
     </g>

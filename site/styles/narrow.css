@@ -1,0 +1,35 @@
+/* On a narrower screen the cards come first, so that they stay close to the picture. */
+@media (width < 78rem) {
+  .desk { grid-template: "hand hand" auto "chart logbook" auto / minmax(0, 20rem) minmax(0, 20rem); justify-content: center }
+  .applause { min-height: 12rem }
+}
+
+/* On a phone there's no sky to spare, so the heading and the lift get rows of their own. */
+@media (width < 50rem) {
+  .game { grid-template-rows: auto auto 1fr }
+  .stage { background: #15163f }
+  .heading { position: static; padding: 0.6rem 0.9rem 0.5rem }
+  .masthead { flex-wrap: nowrap; gap: 0.35rem }
+  .game .masthead h1 { margin-right: auto; font-size: 0.62rem; line-height: 1.2; letter-spacing: 0.08em }
+  .game .heading h2 { font-size: 1.6rem; margin-block: 0.1rem }
+  .story { max-width: none; font-size: 0.9rem }
+  .scene { position: relative; height: clamp(15rem, 68vw, 24rem) }
+
+  .lift { position: static; display: flex; flex-direction: row-reverse; width: auto; padding: 0.3rem 0.5rem; background: #272252 }
+  .game .lift > button { flex: none; padding-inline: 0.35rem; font-size: 0.72rem }
+  .lift form { order: -1; flex: 1 }
+
+  .notice { min-height: 3.2rem; padding-inline: 0.9rem; font-size: 0.85rem }
+  .notice:has(button + button) { flex-wrap: wrap }
+  .desk { grid-template: "hand" "logbook" "chart" / minmax(0, 1fr); align-content: start; gap: 1.1rem; padding: 0.5rem 0.9rem 1.5rem }
+  .suits { gap: 0.4rem 1rem }
+  .suits legend { margin-bottom: 0.4rem }
+  .order-card { height: 4.5rem; padding-block: 0.25rem; grid-template-rows: 1fr 1.6rem }
+  .face { font-size: 1.3rem }
+  .face svg { height: 2.3rem }
+  .sentence { font-size: 1rem }
+}
+
+@media (prefers-reduced-motion: reduce) {
+  .game * { animation: none !important; transition: none !important }
+}
