@@ -138,3 +138,12 @@ test "every card can be reached on a phone, a tablet and a laptop" {
     expect orders(tab).size == 4
   }
 }
+
+test "a double click on the winning order doesn't skip the applause" {
+  tab = open_game()
+  tab.resize(340, 800)
+  give(tab, "Blue", "Double")
+  pick(tab, "Gold", "Double, less 1")
+  tab.double_click("Give the order")
+  expect title(tab) == "Room for everyone" and tab.is_visible("Next level")
+}

@@ -4,20 +4,26 @@ import ./game
 import ./scene/camera
 import ./words
 
-pub type Shortcut = pick_who(Int) | pick_move(Int) | give | take_back | give_again | hint | look(F64)
+pub type Shortcut =
+  | pick_who(Int)
+  | pick_move(Int)
+  | give
+  | take_back
+  | give_again
+  | hint
+  | look(F64)
 
 const who_keys: List<Text> = ["1", "2", "3", "4", "5", "6", "7", "8"]
 const move_keys: List<Text> = ["q", "w", "e", "r", "t", "y", "u", "i", "o"]
 
-pub live commands = card_commands()
-  + [
-    Command { id: Shortcut.give, label: "Give the order", keys: "g" },
-    Command { id: Shortcut.take_back, label: "Undo", keys: "mod+z" },
-    Command { id: Shortcut.give_again, label: "Redo", keys: "mod+shift+z" },
-    Command { id: Shortcut.hint, label: "Hint", keys: "h" },
-    Command { id: Shortcut.look(1.0), label: "Look a step higher", keys: "." },
-    Command { id: Shortcut.look(-1.0), label: "Look a step lower", keys: "," },
-  ]
+pub live commands = card_commands() + [
+  Command { id: Shortcut.give, label: "Give the order", keys: "g" },
+  Command { id: Shortcut.take_back, label: "Undo", keys: "mod+z" },
+  Command { id: Shortcut.give_again, label: "Redo", keys: "mod+shift+z" },
+  Command { id: Shortcut.hint, label: "Hint", keys: "h" },
+  Command { id: Shortcut.look(1.0), label: "Look a step higher", keys: "." },
+  Command { id: Shortcut.look(-1.0), label: "Look a step lower", keys: "," },
+]
 
 fn card_commands() -> List<Command<Shortcut>> {
   var found = List<Command<Shortcut>>()

@@ -10,7 +10,12 @@ fn current_notice() -> Notice {
   }
 
   if game.hint is some(hint) {
-    aside = if game.suggestion is none { " Start over if you'd like to be shown the way." } else { "" }
+    aside = if game.suggestion is none {
+      " Start over if you'd like to be shown the way."
+    } else {
+      ""
+    }
+
     return Notice { headline: "Hint:", detail: hint + aside }
   }
 

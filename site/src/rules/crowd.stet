@@ -43,9 +43,15 @@ pub fn Crowd.guest_at(self, place: Place) -> Guest? {
   Guest { color: @color, ticket: @tickets.at(try @places.position_of(place.number)) }
 }
 
+// This is a thousand times higher than the camera goes.
+const out_of_sight = 1_000_000_000_000_000
+
+// For drawing. A guest can be further up than an Int can count, so anyone who's out of sight is
+// reported at about that height.
 pub fn Crowd.place_of(self, guest: Guest) -> Place? {
   if guest.color != @color { return none }
-  Place { line: @line, number: @places.at(try @tickets.position_of(guest.ticket)) }
+  position = try @tickets.position_of(guest.ticket)
+  Place { line: @line, number: @places.at(min(position, out_of_sight / @places.gap)) }
 }
 
 // Deals the crowd out like cards, into `count` thinner ones. Nobody moves.

@@ -1,0 +1,51 @@
+// What the page does with the largest numbers and the most crowds that a player can reach.
+import test_tabs { BrowserTab, css, wait }
+import ./helpers { choose_level, give, open_game, orders, stands_on, status }
+
+with test_tabs
+
+fn open_free_play(has_motion: Bool = false) -> BrowserTab {
+  tab = open_game(has_motion)
+  tab.set_frame_rate(4)
+  choose_level(tab, 13)
+  tab
+}
+
+test "the guests at step a trillion can be called home from as far as they can be sent" {
+  set_time_limit(120s)
+  tab = open_free_play(has_motion: true)
+  for _ in 0..15 { give(tab, "Everyone", "Times 5") }
+  expect tab.texts(css(".crowds i")) == ["30517578125n"]
+  tab.click("Trillion")
+  wait(3s)
+  tab.click("Start over")
+  wait(500ms)
+  expect tab.count(css(".guest")) > 40
+  wait(2s)
+  expect stands_on(tab, "blue 1000000000000", 1_000_000_000_000)
+}
+
+test "a clash that's billions of steps up is named and shown" {
+  set_time_limit(120s)
+  tab = open_free_play()
+  for _ in 0..14 { give(tab, "Blue", "Times 5") }
+  give(tab, "Gold", "Triple")
+  expect status(tab).starts_with("Refused: two people would share step 18,310,546,875.")
+  expect tab.texts(css(".flag")) == ["Step 18,310,546,875 has no room"]
+}
+
+test "a crowd can be split into a thousand" {
+  set_time_limit(120s)
+  tab = open_free_play()
+  for _ in 0..5 { give(tab, "Everyone", "Times 5") }
+  for _ in 0..10 { give(tab, "Everyone", "Halve") }
+  expect orders(tab).size == 15 and tab.count(css(".crowds li")) == 1024 + 3
+  expect stands_on(tab, "blue 3", 10)
+}
+
+test "no run of clicks and keys breaks the page" {
+  set_time_limit(120s)
+  tab = open_game()
+  choose_level(tab, each(1, 12, 13))
+  tab.run_random_steps(60)
+}
