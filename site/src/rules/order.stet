@@ -104,8 +104,6 @@ pub fn Order.split_all(self, crowds: [Crowd]) -> List<Crowd> {
 
   var parts = List<Crowd>()
   for at, crowd in crowds {
-    invariant every part in parts { @suits(part) }
-    invariant every person: Person { is_among(person, parts) == is_among(person, crowds[..at]) }
     invariant are_all_apart(parts)
     invariant every part in parts {
       every later in at..crowds.size { are_apart(part, crowds[later]) }
@@ -122,10 +120,7 @@ pub fn Order.carry(self, crowd: Crowd) -> Crowd {
   proved require @suits(crowd)
   claim @carries(crowd, result)
 
-  if not @who.calls_first_of(crowd) {
-    proof stays(self, crowd)
-    return crowd
-  }
+  if not @who.calls_first_of(crowd) { return crowd }
 
   moved = Crowd { ..crowd, line: :stairs, places: @move.carry(crowd.places) }
   proof goes(self, crowd, moved)

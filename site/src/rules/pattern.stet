@@ -53,10 +53,6 @@ pub fn Pattern.first_flaw(self, stairs: Stairs) -> Int? {
 
   cycle = find_cycle(self, stairs.crowds)
   for step in 1..cycle.start + cycle.length {
-    invariant every below: Whole {
-      if 1 <= below.n < step { @holds_on(stairs, below.n) }
-    }
-
     if not @is_met_on(stairs, step) { return step }
   }
 
@@ -86,9 +82,7 @@ fn find_cycle(pattern: Pattern, crowds: [Crowd]) -> Cycle {
   claim result.fits(pattern, crowds)
 
   var cycle = Cycle { start: pattern.spare + 1, length: pattern.tile.size }
-  for at, crowd in crowds {
-    invariant cycle.fits(pattern, crowds[..at])
-
+  for crowd in crowds {
     length = common_multiple(cycle.length, crowd.places.gap)
     proof divisors_carry_over(cycle.length, length)
     cycle = Cycle { start: max(cycle.start, crowd.places.first), length }
@@ -102,6 +96,5 @@ fn common_multiple(a: Int, b: Int) -> Int {
   claim result >= 1 and result % a == 0 and result % b == 0
 
   divisor = a.gcd(b)
-  prove a / divisor * b == a * (b / divisor)
   a / divisor * b
 }

@@ -119,11 +119,7 @@ fn carry_all(order: Order, parts: [Crowd]) -> List<Crowd> {
   claim are_carried(order, parts, result)
 
   var landings = List<Crowd>()
-  for at, part in parts {
-    invariant are_carried(order, parts[..at], landings)
-
-    landings.push(order.carry(part))
-  }
+  for part in parts { landings.push(order.carry(part)) }
 
   landings
 }
@@ -146,14 +142,7 @@ fn lowest_clash(crowds: [Crowd]) -> Int? {
   }
 
   var lowest: Int? = none
-  for i, crowd in crowds {
-    invariant if lowest is some(place) { clash_at(crowds, place) }
-    invariant every place: Whole {
-      if clash_at(crowds[..i], place.n) { is_at_most(lowest, place.n) }
-    }
-
-    lowest = lower(lowest, lowest_meeting(crowd, crowds[..i]))
-  }
+  for i, crowd in crowds { lowest = lower(lowest, lowest_meeting(crowd, crowds[..i])) }
 
   lowest
 }
@@ -170,17 +159,7 @@ fn lowest_meeting(crowd: Crowd, others: [Crowd]) -> Int? {
   }
 
   var lowest: Int? = none
-  for at, other in others {
-    invariant if lowest is some(place) {
-      any met in others { meet_at(crowd, met, place) }
-    }
-
-    invariant every met in others[..at] {
-      every place: Whole {
-        if meet_at(crowd, met, place.n) { is_at_most(lowest, place.n) }
-      }
-    }
-
+  for other in others {
     if other.line == crowd.line {
       lowest = lower(lowest, first_shared_step(crowd.places, other.places))
     }

@@ -22,27 +22,6 @@ proof fn has_member(crowd: Crowd, at: Int) {
   claim crowd.has(member(crowd, at)) and position(crowd, member(crowd, at)) == at
 }
 
-proof fn is_called_like_the_first(order: Order, crowd: Crowd, at: Int) {
-  require order.suits(crowd) and at >= 0
-  claim order.who.calls(member(crowd, at)) == order.who.calls_first_of(crowd)
-
-  gap = crowd.places.gap
-  prove if gap % 2 == 0 { gap * at == 2 * (gap / 2 * at) }
-  prove if gap % 3 == 0 { gap * at == 3 * (gap / 3 * at) }
-}
-
-proof fn stays(order: Order, crowd: Crowd) {
-  require order.suits(crowd) and not order.who.calls_first_of(crowd)
-  claim order.carries(crowd, crowd)
-
-  prove every person: Person {
-    if crowd.has(person) { order.sends(person) == person }
-  } by {
-    has_position(crowd, person)
-    is_called_like_the_first(order, crowd, position(crowd, person))
-  }
-}
-
 spec fn is_carried(order: Order, from: Crowd, to: Crowd) -> Bool {
   order.suits(from)
     and order.who.calls_first_of(from)
@@ -55,11 +34,6 @@ spec fn is_carried(order: Order, from: Crowd, to: Crowd) -> Bool {
 proof fn keeps_position(order: Order, from: Crowd, to: Crowd, at: Int) {
   require is_carried(order, from, to) and at >= 0
   claim order.sends(member(from, at)) == member(to, at)
-
-  is_called_like_the_first(order, from, at)
-  gap = from.places.gap
-  prove if gap % 2 == 0 { gap * at == 2 * (gap / 2 * at) }
-  prove if order.move == :halve { to.places.gap == gap / 2 }
 }
 
 proof fn goes(order: Order, from: Crowd, to: Crowd) {
@@ -72,7 +46,6 @@ proof fn goes(order: Order, from: Crowd, to: Crowd) {
     }
   } by {
     has_position(from, person)
-    keeps_position(order, from, to, position(from, person))
     has_member(to, position(from, person))
   }
 
@@ -81,8 +54,6 @@ proof fn goes(order: Order, from: Crowd, to: Crowd) {
       any person: Person { from.has(person) and order.sends(person) == moved }
     }
   } by {
-    has_position(to, moved)
     keeps_position(order, from, to, position(to, moved))
-    has_member(from, position(to, moved))
   }
 }

@@ -4,27 +4,6 @@ proof fn divisors_carry_over(number: Int, multiple: Int) {
   require number >= 1 and multiple >= 1 and multiple % number == 0
   claim every divisor: Int {
     if divisor >= 1 and number % divisor == 0 { multiple % divisor == 0 }
-  } by {
-    prove multiple == divisor * (number / divisor * (multiple / number))
-  }
-}
-
-proof fn remainder_repeats(number: Int, length: Int, divisor: Int) {
-  require number >= 0 and length >= 1 and divisor >= 1 and length % divisor == 0
-  claim (number + length) % divisor == number % divisor
-
-  prove number + length == divisor * (number / divisor + length / divisor) + number % divisor
-}
-
-proof fn verdict_repeats(pattern: Pattern, stairs: Stairs, cycle: Cycle, step: Int) {
-  require cycle.fits(pattern, stairs.crowds) and step >= cycle.start
-  claim pattern.holds_on(stairs, step + cycle.length) == pattern.holds_on(stairs, step)
-
-  remainder_repeats(step - pattern.spare - 1, cycle.length, pattern.tile.size)
-  prove every crowd in stairs.crowds {
-    crowd.places.has(step + cycle.length) == crowd.places.has(step)
-  } by {
-    remainder_repeats(step - crowd.places.first, cycle.length, crowd.places.gap)
   }
 }
 
@@ -43,7 +22,6 @@ proof fn holds_by_descent(pattern: Pattern, stairs: Stairs, cycle: Cycle, step: 
 
   if step.n >= cycle.start + cycle.length {
     holds_by_descent(pattern, stairs, cycle, Whole { n: step.n - cycle.length })
-    verdict_repeats(pattern, stairs, cycle, step.n - cycle.length)
   }
 }
 

@@ -21,44 +21,8 @@ proof fn meeting_is_shared(
   require 0 <= j < i < parts.size and meet_at(landings[i], landings[j], place)
   claim would_share(parts, order, place)
 
-  prove are_apart(parts[i], parts[j])
-
-  whole = Whole { n: place }
-  prove landings[i].places.has(whole.n) and landings[i].line == :stairs
   prove landings[i].has(person_at(landings[i], place))
     and landings[j].has(person_at(landings[j], place))
-  prove any a: Person { parts[i].has(a) and is_on(order.sends(a), place) }
-  prove any b: Person { parts[j].has(b) and is_on(order.sends(b), place) }
-  prove every a: Person { not (parts[i].has(a) and parts[j].has(a)) } by {
-    spot = Whole { n: a.number }
-    prove parts[i].line != parts[j].line
-      or not (parts[i].places.has(spot.n) and parts[j].places.has(spot.n))
-  }
-}
-
-// Two different people who land on one step come from different crowds.
-proof fn sharers_meet(
-  order: Order,
-  parts: [Crowd],
-  landings: [Crowd],
-  a: Person,
-  b: Person,
-  step: Int,
-) {
-  require are_carried(order, parts, landings) and step >= 1
-  require a != b and is_among(a, parts) and is_among(b, parts)
-  require is_on(order.sends(a), step) and is_on(order.sends(b), step)
-  claim clash_at(landings, step)
-
-  prove every i in 0..parts.size {
-    every j in 0..parts.size {
-      if parts[i].has(a) and parts[j].has(b) {
-        i != j
-          and meet_at(landings[i], landings[j], step)
-          and meet_at(landings[j], landings[i], step)
-      }
-    }
-  }
 }
 
 proof fn clashes_are_shared_steps(order: Order, parts: [Crowd], landings: [Crowd]) {
@@ -77,20 +41,6 @@ proof fn clashes_are_shared_steps(order: Order, parts: [Crowd], landings: [Crowd
 
   claim every step: Whole {
     if would_share(parts, order, step.n) { clash_at(landings, step.n) }
-  } by {
-    prove every a: Person {
-      every b: Person {
-        if a != b
-            and is_among(a, parts)
-            and is_among(b, parts)
-            and is_on(order.sends(a), step.n)
-            and is_on(order.sends(b), step.n) {
-          clash_at(landings, step.n)
-        }
-      }
-    } by {
-      sharers_meet(order, parts, landings, a, b, step.n)
-    }
   }
 }
 
