@@ -2,7 +2,8 @@
 .scene { position: absolute; inset: 0; overflow: hidden; user-select: none }
 .scene > svg { display: block; width: 100%; height: 100%; touch-action: pan-y; cursor: grab }
 .scene > svg:active { cursor: grabbing }
-.scene text { text-anchor: middle }
+/* Without geometricPrecision, every label is set afresh at each frame of a flight. */
+.scene text { text-anchor: middle; text-rendering: geometricPrecision }
 
 .star { fill: #fff }
 .far-hills { fill: #6a3f7c }
