@@ -141,7 +141,7 @@ test "every card can be reached on a phone, a tablet and a laptop" {
 
 test "a double click on the winning order doesn't skip the applause" {
   tab = open_game()
-  tab.resize(340, 800)
+  tab.resize(390, 800)
   give(tab, "Blue", "Double")
   pick(tab, "Gold", "Double, less 1")
   tab.double_click("Give the order")

@@ -92,9 +92,9 @@ test "changing level in mid-hop leaves nothing of the last one behind" {
   tab.set_frame_rate(4)
   solve_first_level(tab)
   choose_level(tab, 4)
+  expect stands_on(tab, "gold 1", 2) and stands_on(tab, "gold 2", 6)
   wait(4s)
   expect orders(tab).is_empty() and tab.is_disabled("Undo") and tab.is_disabled("First step")
-  expect stands_on(tab, "gold 2", 6)
   expect status(tab) == "Not there yet. Step 1 wants gold, but has blue."
 }
 
@@ -113,4 +113,13 @@ test "an order that would send someone below the first step is refused" {
   expect status(tab)
     == "Refused: nobody may go below the first step. There would be nowhere to stand for the blue guest from step 1."
   expect stands_on(tab, "blue 1", 1) and tab.attribute(css(".at-fault"), "data-trip") == "1 to 0"
+}
+
+test "the list shows each level's pattern" {
+  tab = open_game()
+  tab.click("Level 1 of 12")
+  seats = [1, 3, 4, 5, 10].map(
+    step => tab.attribute(css(".level:nth-child(5) .seat:nth-child({step})"), "class") else ""
+  )
+  expect seats.join(" ").replace("seat color-", "") == "none none blue gold blue"
 }

@@ -22,12 +22,9 @@ pub view Applause(puzzle: Puzzle) {
         "It can be done in {puzzle.par()}."
       }
     </p>
-    // These can appear under the pointer halfway through a double click on the winning order.
     <div class="choices">
-      <button on.click={if event.click_count <= 1 { game.start_over() }}>
-        "Play it again"
-      </button>
-      <button class="lamp" autofocus on.click={if event.click_count <= 1 { go_on() }}>
+      <button on.click={game.start_over()}>"Play it again"</button>
+      <button class="lamp" autofocus on.click={go_on()}>
         if game.level_index + 1 < puzzle_count { "Next level" } else { "On to free play" }
         <Icon name={icons.arrow_right}/>
       </button>

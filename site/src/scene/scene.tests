@@ -17,6 +17,7 @@ test "each guest is drawn on the step that they were sent to" {
   expect stands_on(tab, "blue 3", 5) and stands_on(tab, "blue 10", 19)
   expect tab.count(css("[data-step='2'] .outline")) == 1
   expect tab.count(css(".ticket")) == 10
+    and tab.texts(css("[data-guest='gold 7'] .ticket")) == ["7"]
   give(tab, "Gold", "Double")
   expect stands_on(tab, "gold 4", 8) and tab.count(css(".ticket")) == 0
 }
@@ -43,6 +44,9 @@ test "arrows show where the picked order leads, and mark the trip that gets it r
   expect tab.count(css(".arrow")) == 0
   pick(tab, "Gold", "Double")
   expect tab.count(css(".arrow.color-gold[data-trip='3 to 6']")) == 1
+  expect drawn_x(tab, "[data-step='6']")
+    < drawn_x(tab, "[data-trip='3 to 6'] .head")
+    < drawn_x(tab, "[data-step='7']")
   expect tab.count(css(".arrow.color-blue")) == 0 and tab.count(css(".at-fault")) == 0
   tab.click("Give the order")
   expect tab.attribute(css(".at-fault"), "data-trip") == "1 to 2"
@@ -114,4 +118,23 @@ test "a click flags a step, and a drag climbs but never goes below the first ste
   tab.point_at(picture, 900.0, 300.0)
   tab.pointer_up()
   expect tab.is_disabled("First step") and flag(tab) == ["Step 5 has blue guest no. 5"]
+}
+
+test "the comma and the period move the picture by one step" {
+  tab = open_game()
+  nearest = drawn_x(tab, "[data-step='1']")
+  for key in [",", ".", ".", ".", ","] { tab.press(key) }
+  expect drawn_x(tab, "[data-step='3']") == nearest
+}
+
+test "spreading two fingers zooms up the stairs" {
+  tab = open_game()
+  picture = css(".scene > svg")
+  tab.finger_down(picture, 580.0, 300.0)
+  tab.finger_down(picture, 620.0, 300.0, finger: 2)
+  tab.finger_move(picture, 500.0, 300.0)
+  tab.finger_move(picture, 700.0, 300.0, finger: 2)
+  tab.finger_up()
+  tab.finger_up(finger: 2)
+  expect tab.count(css("[data-step='1']")) == 0 and flag(tab).is_empty()
 }
