@@ -43,7 +43,7 @@ pub fn Perspective.rise(self) -> F64 {
 // Moves a spot some steps toward the summit. Anything that's far behind the camera is out of
 // sight, and is kept from growing without limit.
 fn Perspective.recede(self, spot: Spot, steps: F64) -> Spot {
-  factor = @shrink().pow(max(steps, -8.0))
+  factor = min(@shrink().pow(steps), 2.5)
   summit = @summit()
   Spot {
     x: summit.x + (spot.x - summit.x) * factor,

@@ -27,3 +27,8 @@ test "the step under a point is the one that's drawn there" {
   expect view.step_at(view.corner(step).shifted(95.0, 0.0).x) == step
   expect view.step_at(1199.0) is none and Perspective { ..view, camera: 1.0 }.step_at(0.0) is none
 }
+
+test "high up, the hills are below the picture" (width: Width, height: Height) {
+  view = Perspective { width: F64(width), height: F64(height), camera: 1000.0 }
+  expect view.ground().shifted(0.0, view.horizon() - 44.0).y > view.height
+}
