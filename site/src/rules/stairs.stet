@@ -66,37 +66,47 @@ pub spec fn would_fall(crowds: [Crowd], order: Order) -> Bool {
   any person: Person { is_among(person, crowds) and order.sends(person).number < 1 }
 }
 
+// Whether `refusal` is the answer that the order deserves.
+pub spec fn is_fair(refusal: Refusal?, crowds: [Crowd], order: Order) -> Bool {
+  // An order that would put two people on one step is refused, naming the lowest such step.
+  names_lowest = every step: Whole {
+    if would_share(crowds, order, step.n) {
+      refusal is some(:shared_step(lowest)) and lowest <= step.n
+    }
+  }
+
+  // The reason for a refusal is true, and an order that would make someone fall is refused.
+  is_true = match refusal {
+    some(:shared_step(step)) => would_share(crowds, order, step)
+    some(:below_first_step) => would_fall(crowds, order)
+    none => not would_fall(crowds, order)
+  }
+
+  names_lowest and is_true
+}
+
+// Whether everyone is where the order sent them. Nobody is lost, and nobody appears.
+pub spec fn are_sent(before: [Crowd], order: Order, after: [Crowd]) -> Bool {
+  is_nobody_lost = every person: Person {
+    if is_among(person, before) { is_among(order.sends(person), after) }
+  }
+
+  is_nobody_new = every moved: Person {
+    if is_among(moved, after) {
+      any person: Person { is_among(person, before) and order.sends(person) == moved }
+    }
+  }
+
+  is_nobody_lost and is_nobody_new
+}
+
 // Moves everyone whom the order calls, or else says why it's refused.
 pub fn Stairs.obey(edit self, order: Order) -> Refusal? {
-  // An order that would put two people on one step is refused, naming the lowest such step.
-  claim every step: Whole {
-    if would_share(old @crowds, order, step.n) {
-      result is some(:shared_step(lowest)) and lowest <= step.n
-    }
-  }
-
-  claim if would_fall(old @crowds, order) { result is not none }
-
-  // The reason for a refusal is true, and nobody moves.
-  claim if result is some(:shared_step(step)) { would_share(old @crowds, order, step) }
-  claim if result is some(:below_first_step) { would_fall(old @crowds, order) }
-  claim if result is not none { identical(self, old self) }
-
-  // Otherwise everyone is where the order sent them. Nobody is lost, and nobody appears.
+  claim is_fair(result, old @crowds, order)
   claim if result is none {
-    every person: Person {
-      if is_among(person, old @crowds) { @has(order.sends(person)) }
-    }
-  }
-
-  claim if result is none {
-    every moved: Person {
-      if @has(moved) {
-        any person: Person {
-          is_among(person, old @crowds) and order.sends(person) == moved
-        }
-      }
-    }
+    are_sent(old @crowds, order, @crowds)
+  } else {
+    identical(self, old self)
   }
 
   parts = order.split_all(@crowds)
@@ -111,7 +121,12 @@ pub fn Stairs.obey(edit self, order: Order) -> Refusal? {
 
 // Where the crowds would be after the order, even if it would be refused.
 pub fn Stairs.rehearse(self, order: Order) -> List<Crowd> {
-  carry_all(order, order.split_all(@crowds))
+  claim are_sent(@crowds, order, result)
+
+  parts = order.split_all(@crowds)
+  landings = carry_all(order, parts)
+  proof nobody_is_lost(order, parts, landings)
+  landings
 }
 
 fn carry_all(order: Order, parts: [Crowd]) -> List<Crowd> {

@@ -46,16 +46,7 @@ proof fn clashes_are_shared_steps(order: Order, parts: [Crowd], landings: [Crowd
 
 proof fn nobody_is_lost(order: Order, parts: [Crowd], landings: [Crowd]) {
   require are_carried(order, parts, landings)
-  claim every person: Person {
-    if is_among(person, parts) { is_among(order.sends(person), landings) }
-  }
-
-  claim every moved: Person {
-    if is_among(moved, landings) {
-      any person: Person { is_among(person, parts) and order.sends(person) == moved }
-    }
-  }
-
+  claim are_sent(parts, order, landings)
   claim would_fall(parts, order) == any crowd in landings { crowd.places.first < 1 }
 
   prove every crowd in landings { crowd.has(person_at(crowd, crowd.places.first)) }
