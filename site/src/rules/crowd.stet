@@ -9,14 +9,20 @@ pub type Color = blue | gold | rose | mint
 pub type Line = stairs | queue(Color)
 
 // Claims speak of people one at a time. The code only ever handles whole crowds.
-pub spec data Person { color: Color, line: Line, number: Int }
+pub spec data Person { color: Color, ticket: Int, line: Line, number: Int }
 
 // The person at each position of `places` holds the ticket at the same position of `tickets`.
 // Tickets never change hands, so the page can follow someone from one order to the next.
 pub data Crowd { color: Color, line: Line, places: Run, tickets: Run = Run { first: 1, gap: 1 } }
 
 pub spec fn Crowd.has(self, person: Person) -> Bool {
-  person.color == @color and person.line == @line and @places.has(person.number)
+  @places.has(person.number) and person == @person_at(person.number)
+}
+
+// Whoever is at one of the crowd's places.
+pub spec fn Crowd.person_at(self, number: Int) -> Person {
+  ticket = @tickets.first + @tickets.gap * ((number - @places.first) / @places.gap)
+  Person { color: @color, ticket, line: @line, number }
 }
 
 pub spec fn is_among(person: Person, crowds: [Crowd]) -> Bool {

@@ -36,7 +36,7 @@ pub spec fn Move.sends(self, number: Int) -> Int {
 // What an order means for one person. The code is proved to do this to all of them at once.
 pub spec fn Order.sends(self, person: Person) -> Person {
   if not @who.calls(person) { return person }
-  Person { color: person.color, line: :stairs, number: @move.sends(person.number) }
+  Person { ..person, line: :stairs, number: @move.sends(person.number) }
 }
 
 // A card calls either all or none of a crowd whose gap is a multiple of its period.

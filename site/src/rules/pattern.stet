@@ -1,5 +1,5 @@
 // The seating that a level asks for, and the verdict on whether the entire staircase has it.
-import ./crowd { Color, Crowd, Person, is_among }
+import ./crowd { Color, Crowd }
 import ./run { Run, Whole }
 import ./stairs { Stairs }
 
@@ -40,7 +40,13 @@ pub fn Pattern.crowds(self) -> List<Crowd> {
 // Whether the step holds someone in the color that it asks for, and nobody else.
 pub spec fn Pattern.holds_on(self, stairs: Stairs, step: Int) -> Bool {
   every color: Color {
-    stairs.has(Person { color, line: :stairs, number: step }) == (@color_for(step) == color)
+    has_color_on(stairs.crowds, color, step) == (@color_for(step) == color)
+  }
+}
+
+spec fn has_color_on(crowds: [Crowd], color: Color, step: Int) -> Bool {
+  any crowd in crowds {
+    crowd.color == color and crowd.line == :stairs and crowd.places.has(step)
   }
 }
 

@@ -25,12 +25,17 @@ pub spec fn Stairs.has(self, person: Person) -> Bool { is_among(person, @crowds)
 
 pub fn Stairs.guest_at(self, place: Place) -> Guest? {
   claim if result is some(guest) {
-    @has(Person { color: guest.color, line: place.line, number: place.number })
+    @has(Person {
+      color: guest.color,
+      ticket: guest.ticket,
+      line: place.line,
+      number: place.number,
+    })
   }
 
   claim every person: Person {
     if @has(person) and person.line == place.line and person.number == place.number {
-      result is some(guest) and guest.color == person.color
+      result is some(guest) and guest.color == person.color and guest.ticket == person.ticket
     }
   }
 

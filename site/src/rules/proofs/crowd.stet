@@ -5,6 +5,8 @@ spec fn is_hand(hand: Crowd, crowd: Crowd, turn: Int, count: Int) -> Bool {
     and hand.line == crowd.line
     and hand.places.first == crowd.places.first + crowd.places.gap * turn
     and hand.places.gap == crowd.places.gap * count
+    and hand.tickets.first == crowd.tickets.first + crowd.tickets.gap * turn
+    and hand.tickets.gap == crowd.tickets.gap * count
 }
 
 // A member's position, modulo the number of hands, says which hand it's in.

@@ -3,6 +3,7 @@ part of order
 spec fn member(crowd: Crowd, position: Int) -> Person {
   Person {
     color: crowd.color,
+    ticket: crowd.tickets.first + crowd.tickets.gap * position,
     line: crowd.line,
     number: crowd.places.first + crowd.places.gap * position,
   }
@@ -26,6 +27,7 @@ spec fn is_carried(order: Order, from: Crowd, to: Crowd) -> Bool {
   order.suits(from)
     and order.who.calls_first_of(from)
     and to.color == from.color
+    and to.tickets == from.tickets
     and to.line == :stairs
     and to.places.first == order.move.sends(from.places.first)
     and to.places.gap == order.move.sends(from.places.first + from.places.gap) - to.places.first

@@ -4,10 +4,6 @@ spec fn are_carried(order: Order, parts: [Crowd], landings: [Crowd]) -> Bool {
   landings.size == parts.size and every i in 0..parts.size { order.carries(parts[i], landings[i]) }
 }
 
-spec fn person_at(crowd: Crowd, place: Int) -> Person {
-  Person { color: crowd.color, line: crowd.line, number: place }
-}
-
 // Two crowds that land on one place bring two different people there, and it's on the stairs.
 proof fn meeting_is_shared(
   order: Order,
@@ -21,8 +17,8 @@ proof fn meeting_is_shared(
   require 0 <= j < i < parts.size and meet_at(landings[i], landings[j], place)
   claim would_share(parts, order, place)
 
-  prove landings[i].has(person_at(landings[i], place))
-    and landings[j].has(person_at(landings[j], place))
+  prove landings[i].has(landings[i].person_at(place))
+    and landings[j].has(landings[j].person_at(place))
 }
 
 proof fn clashes_are_shared_steps(order: Order, parts: [Crowd], landings: [Crowd]) {
@@ -49,5 +45,5 @@ proof fn nobody_is_lost(order: Order, parts: [Crowd], landings: [Crowd]) {
   claim are_sent(parts, order, landings)
   claim would_fall(parts, order) == any crowd in landings { crowd.places.first < 1 }
 
-  prove every crowd in landings { crowd.has(person_at(crowd, crowd.places.first)) }
+  prove every crowd in landings { crowd.has(crowd.person_at(crowd.places.first)) }
 }
