@@ -44,6 +44,10 @@ pub data Guest { color: Color, ticket: Int }
 
 pub data Place { line: Line, number: Int }
 
+pub spec fn Guest.at(self, place: Place) -> Person {
+  Person { color: @color, ticket: @ticket, line: place.line, number: place.number }
+}
+
 pub fn Crowd.guest_at(self, place: Place) -> Guest? {
   if place.line != @line { return none }
   Guest { color: @color, ticket: @tickets.at(try @places.position_of(place.number)) }
@@ -52,12 +56,22 @@ pub fn Crowd.guest_at(self, place: Place) -> Guest? {
 // This is a thousand times higher than the camera goes.
 const out_of_sight = 1_000_000_000_000_000
 
+// Whether `place` is where the guest is, or else stands for somewhere that's out of sight.
+pub spec fn Crowd.shows(self, guest: Guest, place: Place) -> Bool {
+  @has(guest.at(place)) or place.number >= @places.first + out_of_sight
+}
+
 // For drawing. A guest can be further up than an Int can count, so anyone who's out of sight is
 // reported at about that height.
 pub fn Crowd.place_of(self, guest: Guest) -> Place? {
+  claim if result is some(place) { @shows(guest, place) }
+  claim every place: Place {
+    if @has(guest.at(place)) { result is not none }
+  }
+
   if guest.color != @color { return none }
   position = try @tickets.position_of(guest.ticket)
-  Place { line: @line, number: @places.at(min(position, out_of_sight / @places.gap)) }
+  Place { line: @line, number: @places.at(min(position, out_of_sight.ceil_div(@places.gap))) }
 }
 
 // Deals the crowd out like cards, into `count` thinner ones. Nobody moves.
