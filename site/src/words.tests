@@ -1,4 +1,6 @@
 import ./rules/level { Level, tile }
+import ./rules/levels { levels, puzzle_count }
+import ./rules/model { Model, refusal_by_hand }
 
 fn refusal_of(seated: Str, who: Who, move: Move) -> Text {
   level = Level {
@@ -29,6 +31,43 @@ test "a clash names the step, and everyone who would be on it" {
 test "a fall names who would fall furthest" {
   expect refusal_of("gb", :everyone, :descend(2))
     == "Refused: nobody may go below the first step. There would be nowhere to stand for the gold guest from step 1."
+}
+
+fn name_by_hand(trip: Trip) -> Text {
+  who = "the {trip.guest.color.name} guest"
+  if trip.from.line != :stairs { return "{who} with ticket {trip.guest.ticket}" }
+  if trip.from == trip.to { return "{who} who is already there" }
+  "{who} from step {trip.from.number}"
+}
+
+test "every pair of cards that's refused on the way through a level names the right people" {
+  set_time_limit(120s)
+  level = levels[each(0..puzzle_count)]
+  every_card = levels[puzzle_count]
+  var stairs = level.start(), model = Model.of(level.start().crowds, 100)
+  for next in level.puzzle?.solution else [] {
+    for order in every_card.whos.flat_map(who => every_card.moves.map(move => Order {
+      who,
+      move,
+    })) {
+      trips = model.trips(order)
+      refusal = refusal_by_hand(trips) else continue
+      notice = explain_refusal(refusal, stairs, order)
+      if refusal is :shared_step(step) {
+        names =
+          trips.filter(trip => trip.to == Place { line: :stairs, number: step }).map(name_by_hand)
+        count = if names.size == 2 { "two" } else { "{names.size}" }
+        expect notice.headline == "Refused: {count} people would share step {step}."
+        listed = notice.detail.strip_prefix("They are ")?.strip_suffix(".") else ""
+        expect listed.split_text(" and ").list().map(name => "{name}").sorted() == names.sorted()
+      } else {
+        fall = trips.min_by(trip => trip.to.number) else panic("the model is empty")
+        expect notice.detail == "There would be nowhere to stand for {name_by_hand(fall)}."
+      }
+    }
+
+    expect stairs.obey(next) is none and model.obey(next) is none
+  }
 }
 
 test "a run is written out, and as a formula in n" {

@@ -1,4 +1,5 @@
 import ./crowd { Color }
+import ./model { Model }
 import ./order { Move, Who }
 
 fn seated(color: Color, first: Int, gap: Int) -> Crowd {
@@ -59,56 +60,14 @@ test "crowds that overlap, or that begin too low, can't start a staircase" {
 // reach any clash that four orders can cause.
 const model_size = 800
 
-fn moved_by_hand(order: Order, guest: Guest, place: Place) -> Place {
-  n = place.number
-  is_called = match order.who {
-    :wearing(color) => guest.color == color
-    _ if place.line != :stairs => false
-    :everyone => true
-    :on_odd_steps => n % 2 != 0
-    :on_even_steps => n % 2 == 0
-    :on_every_third_step => n % 3 == 0
-  }
-
-  if not is_called { return place }
-  number = match order.move {
-    :multiply(factor) => n * factor
-    :double_less_one => n + n - 1
-    :halve => n - n / 2
-    :climb(steps) => n + steps
-    :descend(steps) => n - steps
-  }
-
-  Place { line: :stairs, number }
-}
-
-fn refusal_by_hand(places: [Place]) -> Refusal? {
-  steps = places.filter(place => place.line == :stairs).map(place => place.number).sorted()
-  for i in 1..steps.size {
-    if steps[i] >= 1 and steps[i] == steps[i - 1] { return Refusal.shared_step(steps[i]) }
-  }
-
-  if steps[0] < 1 { Refusal.below_first_step } else { none }
-}
-
 test "each guest ends where they would by moving alone" (orders: (Order, Order, Order, Order)) {
   var stairs = stairs_of([seated(:blue, 1, 4), seated(:gold, 4, 6), waiting(:rose)])
-  var model = List<(Guest, Place)>()
-  for crowd in stairs.crowds {
-    for i in 0..model_size {
-      place = Place { line: crowd.line, number: crowd.places.first + crowd.places.gap * i }
-      model.push((Guest { color: crowd.color, ticket: i + 1 }, place))
-    }
-  }
-
+  var model = Model.of(stairs.crowds, model_size)
   for order in [orders.0, orders.1, orders.2, orders.3] {
-    moved = model.map(((guest, place)) => (guest, moved_by_hand(order, guest, place)))
-    expected = refusal_by_hand(moved.map(entry => entry.1))
-    expect stairs.obey(order) == expected
-    if expected is none { model = moved }
+    expect stairs.obey(order) == model.obey(order)
   }
 
-  for (guest, place) in model {
+  for (guest, place) in model.places {
     expect stairs.guest_at(place) == guest
       and stairs.crowds.filter_map(crowd => crowd.place_of(guest)) == [place]
   }
