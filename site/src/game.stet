@@ -9,7 +9,7 @@ import ./rules/stairs { Refusal, Stairs }
 import ./scene/camera
 import ./scene/march
 
-live saved = storage.slot("endless-stairs-scores", Scores {})
+live saved = storage.slot("endless-stairs-scores", Scores())
 pub live scores = @saved.value
 
 pub var level_index = @scores.first_unsolved(levels)
@@ -125,8 +125,8 @@ fn follow_change(before: Stairs) {
 }
 
 fn save_score() {
-  (id, order_count) = (copy @level.id, @attempt.orders.size)
-  @saved.change(it => it.record(id, order_count))
+  (won, order_count) = (copy @level, @attempt.orders.size)
+  @saved.change(it => it.record(won, order_count))
 }
 
 fn put_cards_back() {

@@ -40,7 +40,7 @@ view Summary(number: Int, level: Level) {
     </span>
     <span class="score">
       <Stars count={game.scores.stars(level)}/>
-      if game.scores.best.get(level.id) is some(best) { "best {best} · " }
+      if game.scores.best_for(level) is some(best) { "best {best} · " }
       "par {puzzle.par()}"
     </span>
   } else {

@@ -4,6 +4,8 @@ import ./words
 
 with test_tabs
 
+const scores_key = "endless-stairs-scores"
+
 fn solve_first_level(tab: BrowserTab) {
   give(tab, "Blue", "Double")
   give(tab, "Gold", "Double, less 1")
@@ -37,6 +39,12 @@ test "every level can be played through with its own cards" {
   expect title(tab) == "Free play"
   tab.click("Levels")
   expect tab.is_visible("36 of 36 stars")
+
+  // Players have scores under these ids, and would lose one if its id changed or its par rose.
+  expect tab.stored(:local, scores_key)
+    == `{"best":{"room":2,"first-step":3,"close-ranks":2,"odd-jobs":3,"velvet-rope":4,"partners":3,"two-coaches":5,"chaperones":4,"two-to-one":4,"one-to-two":5,"ruler":6,"last-dance":6}}`
+  tab.reload()
+  expect title(tab) == "Free play"
 }
 
 test "the best score outlasts a reload and a worse try, and play resumes at the next level" {
@@ -78,12 +86,29 @@ test "two tabs add to the same scores" {
 
 test "the game goes on if its scores are damaged or can't be saved" {
   tab = open_game()
-  tab.store(:local, "endless-stairs-scores", "[oops")
+  tab.store(:local, scores_key, "[oops")
   tab.reload()
   tab.set_storage_full(true)
   solve_first_level(tab)
   tab.click("Next level")
   expect title(tab) == "Mind the first step"
+}
+
+test "a saved best that no win could have is ignored, and gives way to a real one" {
+  set_time_limit(120s)
+  tab = open_game()
+  best = each(-3, 0, 1, 16)
+  tab.store(:local, scores_key, "\{\"best\":\{\"room\":{best},\"first-step\":15,\"odd-jobs\":3}}")
+  tab.reload()
+  tab.click("Level 1 of 12")
+  expect tab.texts(css(".score"))[..4] == ["par 2", "best 15 · par 3", "par 2", "best 3 · par 3"]
+  expect tab.is_visible("4 of 36 stars")
+  tab.click("Close")
+
+  solve_first_level(tab)
+  expect tab.stored(:local, scores_key) == `{"best":{"room":2,"first-step":15,"odd-jobs":3}}`
+  tab.reload()
+  expect title(tab) == "Close ranks"
 }
 
 test "changing level in mid-hop leaves nothing of the last one behind" {

@@ -27,6 +27,9 @@ pub fn Puzzle.par(self) -> Int { @solution.size }
 const near_par = 2
 
 pub fn Puzzle.stars(self, order_count: Int) -> Int {
+  spec over_par = order_count - @solution.size
+  claim 1 <= result <= 3 and (result == 3) == (over_par <= 0) and (result == 1) == (over_par > 2)
+
   if order_count <= @par() { 3 } else if order_count <= @par() + near_par { 2 } else { 1 }
 }
 

@@ -1,24 +1,63 @@
 // The fewest orders that each level has been solved in.
 import json { Json }
+import ./attempt { max_orders }
 import ./level { Level }
 
-pub data Scores { best: Map<Text, Int> = Map() }
-Scores is Json
+// What's saved may have been written by hand, so other modules only see it through `best_for`.
+pub type Scores { best: Map<Text, Int> = Map() }
+pub Scores is Json
 
-pub fn Scores.record(edit self, id: Str, order_count: Int) {
-  // A worse result never replaces a better one, and other levels keep theirs.
-  claim @best.get(id) == min(order_count, (old @best).get(id) else order_count)
-  claim every other, count in old @best { other == id or @best.get(other) == count }
+pub fn Scores.new() -> Scores {
+  claim result.best.is_empty()
 
-  @best[id] = min(order_count, @best.get(id) else order_count)
+  Scores {}
+}
+
+// A win takes at least par, and no more orders than an attempt can have.
+spec fn could_win_in(level: Level, order_count: Int) -> Bool {
+  level.puzzle is some(puzzle) and puzzle.solution.size <= order_count <= 15
+}
+
+// A saved count that's too low or too high for a win is taken as no score at all.
+pub fn Scores.best_for(self, level: Level) -> Int? {
+  claim every count: Int {
+    (result == count) == (@best.get(level.id) == count and could_win_in(level, count))
+  }
+
+  puzzle = try level.puzzle
+  count = try @best.get(level.id)
+  if puzzle.par() <= count <= max_orders { count } else { none }
+}
+
+pub fn Scores.record(edit self, level: Level, order_count: Int) {
+  // A worse result never replaces a better one.
+  claim @best.get(level.id) == min(order_count, (old self).best_for(level) else order_count)
+
+  // No other level gains a score, loses one or has its own changed.
+  claim every other: Text { other == level.id or @best.get(other) == (old @best).get(other) }
+
+  // Whatever was saved before, a win is never lost.
+  claim if could_win_in(level, order_count) {
+    @best_for(level) is some(best) and best <= order_count
+  }
+
+  @best[level.id] = min(order_count, @best_for(level) else order_count)
 }
 
 pub fn Scores.stars(self, level: Level) -> Int {
+  claim if @best_for(level) is some(best) {
+    level.puzzle is some(puzzle) and result == puzzle.stars(best)
+  } else {
+    result == 0
+  }
+
   puzzle = level.puzzle else return 0
-  puzzle.stars(@best.get(level.id) else return 0)
+  puzzle.stars(@best_for(level) else return 0)
 }
 
 // Free play is never solved, so it's where someone who has solved everything begins.
 pub fn Scores.first_unsolved(self, levels: [Level]) -> Int {
+  claim result == (levels.find_where(level => @best_for(level) is none) else 0)
+
   levels.find_where(level => @stars(level) == 0) else 0
 }
