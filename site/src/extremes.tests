@@ -1,6 +1,6 @@
 // What the page does with the largest numbers and the most crowds that a player can reach.
 import test_tabs { BrowserTab, css, wait }
-import ./helpers { choose_level, give, open_game, orders, stands_on, status }
+import ./helpers { choose_level, give, open_game, orders, pick, stands_on, status }
 
 with test_tabs
 
@@ -41,6 +41,35 @@ test "a crowd can be split into a thousand" {
   for _ in 0..10 { give(tab, "Everyone", "Halve") }
   expect orders(tab).size == 15 and tab.count(css(".crowds li")) == 1024 + 3
   expect stands_on(tab, "blue 3", 10)
+}
+
+test "a crowd can be split into two thousand, in two sizes" {
+  set_time_limit(120s)
+  tab = open_free_play()
+  for _ in 0..2 { give(tab, "Everyone", "Times 5") }
+  give(tab, "Every third", "Halve")
+  for _ in 0..3 { give(tab, "Everyone", "Times 5") }
+  for _ in 0..9 { give(tab, "Everyone", "Halve") }
+  expect orders(tab).size == 15 and tab.count(css(".crowds li")) == 2048 + 3
+
+  // Guest 3 goes by step 75 to 38, and by 4,750 to 10.
+  expect stands_on(tab, "blue 3", 10) and stands_on(tab, "blue 2", 13)
+}
+
+// This is the most that a long random search found, and isn't known to be the most there can be.
+test "a crowd can be split into three thousand, and a preview can double that" {
+  set_time_limit(120s)
+  tab = open_free_play()
+  for _ in 0..4 { give(tab, "Everyone", "Times 5") }
+  for _ in 0..9 { give(tab, "Everyone", "Halve") }
+  give(tab, "Even steps", "Times 5")
+  give(tab, "Every third", "Halve")
+  expect status(tab).starts_with("Refused: ")
+  give(tab, "Every third", "Times 5")
+  expect orders(tab).size == 15 and tab.count(css(".crowds li")) == 3072 + 3
+  expect stands_on(tab, "blue 1", 10) and stands_on(tab, "blue 2", 15)
+  pick(tab, "Everyone", "Halve")
+  expect tab.count(css("[data-trip='15 to 8']")) == 1
 }
 
 test "no run of clicks and keys breaks the page" {

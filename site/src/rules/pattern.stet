@@ -52,6 +52,7 @@ spec fn has_color_on(crowds: [Crowd], color: Color, step: Int) -> Bool {
 
 // The lowest step that breaks the pattern, or none if it holds all the way up.
 pub fn Pattern.first_flaw(self, stairs: Stairs) -> Int? {
+  claim terminates
   claim if result is some(step) { step >= 1 and not @holds_on(stairs, step) }
   claim every step: Whole {
     if step.n >= 1 and not @holds_on(stairs, step.n) { result is some(flaw) and flaw <= step.n }

@@ -107,6 +107,7 @@ pub spec fn are_sent(before: [Crowd], order: Order, after: [Crowd]) -> Bool {
 
 // Moves everyone whom the order calls, or else says why it's refused.
 pub fn Stairs.obey(edit self, order: Order) -> Refusal? {
+  claim terminates
   claim is_fair(result, old @crowds, order)
   claim if result is none {
     are_sent(old @crowds, order, @crowds)
