@@ -10,6 +10,9 @@ import ./keys
 import ./scene/lift { Lift }
 import ./scene/scene { Scene }
 
+// Nothing is saved but the score of a level that's solved, which save_score requires.
+claim never uses Storage.set except [game.save_score]
+
 view Page() {
   var listener = shortcuts.Listener()
 

@@ -80,6 +80,9 @@ pub fn pick_suggestion() {
 }
 
 pub fn give_order() {
+  // Only the rules can turn down the cards that were picked.
+  claim if old @can_give and old @order is some(given) { Attempt.give(order: given) called }
+
   if not @can_give { return }
   picked = @order else return
   before = copy @attempt
@@ -125,6 +128,8 @@ fn follow_change(before: Stairs) {
 }
 
 fn save_score() {
+  proved require @is_solved
+
   (won, order_count) = (copy @level, @attempt.orders.size)
   @saved.change(it => it.record(won, order_count))
 }

@@ -34,7 +34,9 @@ pub fn Scores.record(edit self, level: Level, order_count: Int) {
   claim @best.get(level.id) == min(order_count, (old self).best_for(level) else order_count)
 
   // No other level gains a score, loses one or has its own changed.
-  claim every other: Text { other == level.id or @best.get(other) == (old @best).get(other) }
+  claim every other: Text {
+    other == level.id or @best.get(other) == (old @best).get(other)
+  }
 
   // Whatever was saved before, a win is never lost.
   claim if could_win_in(level, order_count) {

@@ -20,6 +20,8 @@ const steps_in_clear_view = 8.0
 pub var position = 1.0
 pub var flagged: Int? = none
 
+tested claim 1.0 <= @position <= 1.0e12
+
 // Most of what can be made in free play repeats within a dozen steps.
 live period = F64(game.goal?.tile.size else 12)
 

@@ -127,6 +127,22 @@ test "the comma and the period move the picture by one step" {
   expect drawn_x(tab, "[data-step='3']") == nearest
 }
 
+test "the picture goes no higher than step one trillion" {
+  tab = open_game()
+  nearest = drawn_x(tab, "[data-step='1']")
+  tab.click("Trillion")
+  for _ in 0..6 { tab.press(".") }
+  expect drawn_x(tab, "[data-step='1000000000000']") == nearest
+}
+
+test "turning the wheel sideways climbs the stairs, and turning it down doesn't" {
+  tab = open_game()
+  tab.scroll_by(css(".scene > svg"), 0.0, 300.0)
+  expect tab.is_disabled("First step")
+  tab.scroll_by(css(".scene > svg"), 300.0, 0.0)
+  expect tab.count(css("[data-step='1']")) == 0 and not tab.is_disabled("First step")
+}
+
 test "spreading two fingers zooms up the stairs" {
   tab = open_game()
   picture = css(".scene > svg")
