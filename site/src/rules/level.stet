@@ -35,6 +35,10 @@ pub fn Puzzle.stars(self, order_count: Int) -> Int {
 
 // The next order of the solution, if the orders so far have kept to it.
 pub fn Puzzle.next_order(self, given: [Order]) -> Order? {
+  spec is_on_track = given.size < @solution.size
+    and every i in 0..given.size { given[i] == @solution[i] }
+  claim if is_on_track { result == @solution[given.size] } else { result is none }
+
   if given.size >= @par() or @solution[..given.size] != given { return none }
   @solution[given.size]
 }

@@ -1,4 +1,4 @@
-import ./crowd { Color }
+import ./crowd { Color, Guest, Place }
 import ./stairs { Stairs }
 
 fn puzzle_of(level: Level) -> Puzzle { level.puzzle else panic("the level has no puzzle") }
@@ -16,6 +16,18 @@ test "each color starts as one crowd, so that no two guests have the same ticket
   for level in levels {
     crowds = level.start().crowds
     expect Color.all.all(color => crowds.count(crowd => crowd.color == color) <= 1)
+  }
+}
+
+test "each level starts with its own seating, and each tour group queues in ticket order" {
+  level = levels[each(0..=puzzle_count)]
+  stairs = level.start()
+  expect level.seated.first_flaw(stairs) is none
+  for color in Color.all {
+    for ticket in [1, 2, 1000] {
+      expected: Guest? = if level.waiting.has(color) { Guest { color, ticket } } else { none }
+      expect stairs.guest_at(Place { line: :queue(color), number: ticket }) == expected
+    }
   }
 }
 

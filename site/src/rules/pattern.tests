@@ -25,6 +25,13 @@ test "a flaw far beyond the steps in view is found" {
   expect alternating.first_flaw(stairs_of(runs)) == 8192
 }
 
+// The verdict is proved, so this checks every step.
+test "a pattern's own crowds make that pattern" (spare: u8, first: Color?, rest: List<Color?>) {
+  pattern = Pattern { spare, tile: [first] + rest }
+  stairs = Stairs.of(pattern.crowds()) else panic("the crowds overlap")
+  expect pattern.first_flaw(stairs) is none
+}
+
 test "the tile begins after the spare steps" {
   roped_off = Pattern { spare: 3, tile: [Color.blue, Color.gold] }
   expect roped_off.first_flaw(stairs_of([(:blue, 4, 2), (:gold, 5, 2)])) is none

@@ -16,6 +16,9 @@ pub type Refusal = shared_step(Int) | below_first_step
 // Returns none if the crowds overlap, or if one begins below the first step.
 pub fn Stairs.of(take crowds: List<Crowd>) -> Stairs? {
   claim if result is some(stairs) { stairs.crowds == crowds }
+  claim if are_all_apart(crowds) and every crowd in crowds { crowd.places.first >= 1 } {
+    result is not none
+  }
 
   if crowds.any(crowd => crowd.places.first < 1) or lowest_clash(crowds) is not none { return none }
   Stairs { crowds }
