@@ -31,6 +31,14 @@ test "a refused order names the lowest shared step, and isn't counted" {
   expect not status(tab).contains("Refused")
 }
 
+test "a refusal ends when the card for how to move is changed" {
+  tab = open_game()
+  give(tab, "Gold", "Double")
+  expect status(tab).starts_with("Refused") and tab.count(css(".at-fault")) == 1
+  tab.click(role(:radio, "Double, less 1"))
+  expect status(tab).starts_with("Not there yet") and tab.count(css(".at-fault, .flag")) == 0
+}
+
 test "orders can be undone, redone and cleared" {
   tab = open_game()
   give(tab, "Blue", "Double")

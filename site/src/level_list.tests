@@ -33,6 +33,9 @@ test "every level can be played through with its own cards" {
     }
 
     expect tab.is_visible("These cards can't do it in fewer.")
+    is_last = level.title == "The last dance"
+    expect tab.texts(css(".applause .lamp"))
+      == [if is_last { "On to free play" } else { "Next level" }]
     tab.click(css(".applause .lamp"))
   }
 
@@ -69,6 +72,17 @@ test "the best score outlasts a reload and a worse try, and play resumes at the 
   expect tab.texts(css(".score"))[..5]
     == ["best 2 · par 2", "par 3", "par 2", "par 3", "best 4 · par 4"]
   expect tab.is_visible("6 of 36 stars") and tab.count(css(".level .earned")) == 6
+}
+
+test "a win in one order over par earns two stars, and isn't called the shortest" {
+  set_time_limit(120s)
+  tab = open_game()
+  choose_level(tab, 3)
+  give(tab, "Gold", "Climb 1")
+  give(tab, "Blue", "Climb 1")
+  give(tab, "Everyone", "Halve")
+  expect tab.is_visible("Infinitely many guests, seated in 3 orders")
+  expect tab.is_visible("It can be done in 2.") and tab.is_visible(role(:img, "2 of 3 stars"))
 }
 
 test "two tabs add to the same scores" {

@@ -1,6 +1,9 @@
+import codec
 import ./rules/level { Level, tile }
 import ./rules/levels { levels, puzzle_count }
 import ./rules/model { Model, refusal_by_hand }
+
+const style_sheet: [u8] = embed "../style.css"
 
 fn refusal_of(seated: Str, who: Who, move: Move) -> Text {
   level = Level {
@@ -67,6 +70,31 @@ test "every pair of cards that's refused on the way through a level names the ri
     }
 
     expect stairs.obey(next) is none and model.obey(next) is none
+  }
+}
+
+test "a flaw on a step that should be empty says so" {
+  notice = explain_flaw(3, levels[0].start(), tile("bb."))
+  expect notice.headline == "The pattern holds up to step 2."
+  expect notice.detail == "Step 3 should be empty, but has blue."
+}
+
+// The red, green and blue that a crowd is drawn in.
+fn paint_of(color: Color) -> (u8, u8, u8) {
+  (_, rest) = style_sheet.cut_bytes(".color-{color.name} \{ --crowd: #")
+  digits = (rest else panic("the color has no rule"))[..6]
+  parts = codec.from_hex(digits.utf8_lossy()) else panic("the color isn't in hex")
+  (parts[0], parts[1], parts[2])
+}
+
+test "each color looks like its name" {
+  color = each(Color.blue, Color.gold, Color.rose, Color.mint)
+  (red, green, blue) = paint_of(color)
+  expect match color {
+    :blue => blue > green > red
+    :gold => red > green > blue
+    :rose => red > blue > green
+    :mint => green > blue > red
   }
 }
 

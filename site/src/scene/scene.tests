@@ -1,5 +1,5 @@
 import test_tabs { BrowserTab, becomes_true, css, role, wait }
-import ../helpers { drawn_x, give, open_game, pick, stands_on }
+import ../helpers { choose_level, drawn_x, give, open_game, pick, stands_on }
 
 with test_tabs
 
@@ -101,6 +101,33 @@ test "a refusal brings the shared step into view" {
   give(tab, "Gold", "Double")
   expect flag(tab) == ["Step 64 has no room"] and not tab.is_disabled("First step")
   expect tab.attribute(css(".at-fault"), "data-trip") == "32 to 64"
+}
+
+test "a fall brings the foot into view, and marks everyone who would fall" {
+  tab = open_game()
+  choose_level(tab, 13)
+  tab.click("Million")
+  give(tab, "Everyone", "Down 2")
+  expect tab.is_disabled("First step") and tab.count(css(".at-fault")) == 2
+  expect tab.count(css(".at-fault[data-trip='1 to -1'], .at-fault[data-trip='2 to 0']")) == 2
+}
+
+test "a clash marks everyone who would move to the shared step" {
+  tab = open_game()
+  choose_level(tab, 13)
+  give(tab, "Everyone", "Climb 3")
+  give(tab, "Everyone", "Halve")
+  expect flag(tab) == ["Step 3 has no room"] and tab.count(css(".at-fault")) == 2
+  expect tab.count(css(".at-fault[data-trip='5 to 3'], .at-fault[data-trip='6 to 3']")) == 2
+}
+
+test "a sign gives its guest's color, and steps have their whole numbers up to 9,999" {
+  tab = open_game()
+  choose_level(tab, 12)
+  look_at(tab, "9999")
+  expect flag(tab) == ["Step 9,999 has rose guest no. 3,333"]
+  expect tab.texts(css("[data-step='9999'] .step-number")) == ["9,999"]
+  expect tab.texts(css("[data-step='10000'] .step-number")) == ["…000"]
 }
 
 test "a click flags a step, and a drag climbs but never goes below the first step" {
