@@ -56,9 +56,11 @@ pub fn Crowd.guest_at(self, place: Place) -> Guest? {
 // This is a thousand times higher than the camera goes.
 const out_of_sight = 1_000_000_000_000_000
 
-// Whether `place` is where the guest is, or else stands for somewhere that's out of sight.
+// Whether `place` is where the guest is, or else stands in for a place that's out of sight.
 pub spec fn Crowd.shows(self, guest: Guest, place: Place) -> Bool {
-  @has(guest.at(place)) or place.number >= @places.first + out_of_sight
+  if guest.color != @color or place.line != @line or not @tickets.has(guest.ticket) { return false }
+  real = @places.first + @places.gap * ((guest.ticket - @tickets.first) / @tickets.gap)
+  @has(guest.at(place)) or @places.first + 1_000_000_000_000_000 <= place.number < real
 }
 
 // For drawing. A guest can be further up than an Int can count, so anyone who's out of sight is
