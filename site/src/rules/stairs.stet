@@ -132,10 +132,7 @@ pub fn Stairs.obey(edit self, order: Order) -> Refusal? {
 pub fn Stairs.rehearse(self, order: Order) -> List<Crowd> {
   claim are_sent(@crowds, order, result)
 
-  parts = order.split_all(@crowds)
-  landings = carry_all(order, parts)
-  proof nobody_is_lost(order, parts, landings)
-  landings
+  carry_all(order, order.split_all(@crowds))
 }
 
 fn carry_all(order: Order, parts: [Crowd]) -> List<Crowd> {

@@ -26,8 +26,6 @@ pub fn trips_at(places: [Place], before: [Crowd], after: [Crowd]) -> List<Trip> 
     invariant has_no_repeats(trips) and are_listed(guests, trips)
 
     for guest in guests_at(place, before) + guests_at(place, after) {
-      invariant has_no_repeats(trips) and are_listed(guests, trips)
-
       if guests.has(guest) { continue }
       guests.add(guest)
       trips.push(Trip { guest, from: place_of(guest, before), to: place_of(guest, after) })

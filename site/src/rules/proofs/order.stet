@@ -13,11 +13,6 @@ spec fn position(crowd: Crowd, person: Person) -> Int {
   (person.number - crowd.places.first) / crowd.places.gap
 }
 
-proof fn has_position(crowd: Crowd, person: Person) {
-  require crowd.has(person)
-  claim position(crowd, person) >= 0 and person == member(crowd, position(crowd, person))
-}
-
 proof fn has_member(crowd: Crowd, at: Int) {
   require at >= 0
   claim crowd.has(member(crowd, at)) and position(crowd, member(crowd, at)) == at
@@ -47,7 +42,6 @@ proof fn goes(order: Order, from: Crowd, to: Crowd) {
       to.has(order.sends(person)) and person == member(from, position(to, order.sends(person)))
     }
   } by {
-    has_position(from, person)
     has_member(to, position(from, person))
   }
 
