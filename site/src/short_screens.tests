@@ -1,6 +1,7 @@
 // On a short screen, the cards and the picture can't be seen at once.
+import random
 import test_tabs { BrowserTab, css, wait }
-import ./helpers { choose_level, give, open_game }
+import ./helpers { choose_level, give, open_game, pick, status }
 
 with test_tabs
 
@@ -25,4 +26,56 @@ test "a small phone shows why an order was refused" {
   choose_level(tab, 12)
   give(tab, "Everyone", "Halve")
   expect is_on_screen(tab, ".refused p", 454)
+}
+
+// Presses a key with the page scrolled to its top or its bottom, or left where it is.
+fn press_from_anywhere(tab: BrowserTab, key: Str, edit rng: random.Rng) {
+  match rng.below(3) {
+    0 => tab.scroll_by(css(".masthead button:first-of-type"), 0.0, -2000.0)
+    1 => tab.scroll_by(css("#chart-title"), 0.0, 2000.0)
+    else => {}
+  }
+
+  tab.press(key)
+}
+
+fn expect_told(tab: BrowserTab, opening: Str, height: Int) {
+  expect status(tab).starts_with(opening) and is_on_screen(tab, ".notice p", height)
+}
+
+test "a refusal, a hint, a win and the last order are each answered in sight, in any window" {
+  set_time_limit(120s)
+  var rng = random.new(each(1..=6))
+  (width, height) = (320 + rng.below(800), 320 + rng.below(250))
+  tab = open_game()
+  tab.resize(width, height)
+  choose_level(tab, 3)
+
+  press_from_anywhere(tab, "h", edit rng)
+  expect_told(tab, "Hint:", height)
+
+  pick(tab, "Everyone", "Halve")
+  for _ in 0..2 {
+    press_from_anywhere(tab, "g", edit rng)
+    expect_told(tab, "Refused:", height)
+  }
+
+  give(tab, "Everyone", "Climb 1")
+  pick(tab, "Everyone", "Halve")
+  for winning_key in ["g", "ctrl+shift+z"] {
+    press_from_anywhere(tab, winning_key, edit rng)
+    wait(2s)
+    expect_told(tab, "The pattern holds on every step", height)
+    expect is_on_screen(tab, ".flag span", height)
+    expect is_on_screen(tab, "[data-step='1000000000000']", height)
+    tab.press("ctrl+z")
+  }
+
+  for _ in 0..13 {
+    for key in ["1", "w", "g"] { tab.press(key) }
+  }
+
+  pick(tab, "Everyone", "Climb 1")
+  press_from_anywhere(tab, "g", edit rng)
+  expect_told(tab, "The guests are worn out", height)
 }
