@@ -71,6 +71,7 @@ pub fn toggle_hint() {
   if @flaw is none { return }
   @is_hint_open = not @is_hint_open
   @refusal = none
+  show_notice()
 }
 
 pub fn pick_suggestion() {
@@ -91,6 +92,7 @@ pub fn give_order() {
   if @refusal is not none {
     march.falter(before.stairs, before.stairs.rehearse(picked))
     camera.bring_into_view(@clash else 1)
+    show_notice()
     return
   }
 
@@ -121,11 +123,17 @@ fn follow_change(before: Stairs) {
   if @is_solved {
     save_score()
     camera.tour()
+    Window.scroll_into_view("scene")
   } else if @goal is some(goal) and goal.first_flaw(before) is none {
     // The win has been taken back, so its tour is over.
     camera.return_to_foot()
   }
+
+  if @is_solved or not @attempt.has_orders_left() { show_notice() }
 }
+
+// On a short screen, reaching the cards can scroll the notice out of the window.
+fn show_notice() { Window.scroll_into_view("notice") }
 
 fn save_score() {
   proved require @is_solved

@@ -43,7 +43,7 @@ fn current_notice() -> Notice {
 pub view Status() {
   live notice = current_notice()
 
-  <div class="notice" class.refused={game.refusal is not none} class.solved={game.is_solved}>
+  <div id="notice" class="notice" class.refused={game.refusal is not none} class.solved={game.is_solved}>
     <p role="status"><strong>{@notice.headline}</strong> " {@notice.detail}"</p>
     if game.is_hint_open and game.suggestion is not none {
       <button on.click={game.pick_suggestion()}>"Pick the next cards"</button>
