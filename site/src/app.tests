@@ -39,6 +39,15 @@ test "a refusal ends when the card for how to move is changed" {
   expect status(tab).starts_with("Not there yet") and tab.count(css(".at-fault, .flag")) == 0
 }
 
+test "a refusal is still there after a look at the hint" {
+  tab = open_game()
+  give(tab, "Gold", "Double")
+  tab.click("Hint")
+  expect status(tab).starts_with("Hint:") and tab.count(css(".refused")) == 0
+  tab.click("Hint")
+  expect status(tab).starts_with("Refused") and tab.count(css(".refused")) == 1
+}
+
 test "orders can be undone, redone and cleared" {
   tab = open_game()
   give(tab, "Blue", "Double")
