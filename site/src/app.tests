@@ -48,6 +48,23 @@ test "a refusal is still there after a look at the hint" {
   expect status(tab).starts_with("Refused") and tab.count(css(".refused")) == 1
 }
 
+test "whatever is pressed, a refusal lasts exactly as long as its cards are picked" {
+  set_time_limit(120s)
+  tab = open_game()
+  give(tab, "Blue", "Double")
+  keys = ["1", "2", "q", "w", "g", "h", ".", ",", "ctrl+shift+z", "ctrl+z"]
+  buttons = ["Hint", "Thousand", "Go to that step", "Redo", "Start over"]
+  for i in 0..keys.size + buttons.size {
+    give(tab, "Gold", "Double")
+    if i < keys.size { tab.press(keys[i]) } else { tab.click(buttons[i - keys.size]) }
+    if status(tab).starts_with("Hint:") { tab.press("h") }
+
+    are_picked = tab.is_checked(role(:radio, "Gold")) and tab.is_checked(role(:radio, "Double"))
+    expect status(tab).starts_with("Refused: two people would share step 2.") == are_picked
+    expect (tab.count(css(".at-fault")) == 1) == are_picked
+  }
+}
+
 test "orders can be undone, redone and cleared" {
   tab = open_game()
   give(tab, "Blue", "Double")
