@@ -56,13 +56,13 @@ pub fn open_level(index: Int) {
 }
 
 pub fn pick_who(card: Who) {
-  if @is_solved { return }
+  if @is_solved or @who == card { return }
   @who = card
   @refusal = none
 }
 
 pub fn pick_move(card: Move) {
-  if @is_solved { return }
+  if @is_solved or @move == card { return }
   @move = card
   @refusal = none
 }
@@ -70,7 +70,6 @@ pub fn pick_move(card: Move) {
 pub fn toggle_hint() {
   if @flaw is none { return }
   @is_hint_open = not @is_hint_open
-  @refusal = none
   show_notice()
 }
 

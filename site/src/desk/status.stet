@@ -5,10 +5,6 @@ import ../rules/attempt { max_orders }
 import ../words { Notice }
 
 fn current_notice() -> Notice {
-  if game.refusal is some(refusal) and game.order is some(order) {
-    return words.explain_refusal(refusal, game.attempt.stairs, order)
-  }
-
   if game.hint is some(hint) {
     aside = if game.suggestion is none {
       " Start over if you'd like to be shown the way."
@@ -17,6 +13,10 @@ fn current_notice() -> Notice {
     }
 
     return Notice { headline: "Hint:", detail: hint + aside }
+  }
+
+  if game.refusal is some(refusal) and game.order is some(order) {
+    return words.explain_refusal(refusal, game.attempt.stairs, order)
   }
 
   if game.is_solved {
@@ -42,8 +42,9 @@ fn current_notice() -> Notice {
 
 pub view Status() {
   live notice = current_notice()
+  live tells_refusal = game.refusal is not none and game.hint is none
 
-  <div id="notice" class="notice" class.refused={game.refusal is not none} class.solved={game.is_solved}>
+  <div id="notice" class="notice" class.refused={@tells_refusal} class.solved={game.is_solved}>
     <p role="status"><strong>{@notice.headline}</strong> " {@notice.detail}"</p>
     if game.is_hint_open and game.suggestion is not none {
       <button on.click={game.pick_suggestion()}>"Pick the next cards"</button>
