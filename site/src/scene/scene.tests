@@ -147,6 +147,16 @@ test "a click flags a step, and a drag climbs but never goes below the first ste
   expect tab.is_disabled("First step") and flag(tab) == ["Step 5 has blue guest no. 5"]
 }
 
+test "a right click is left to the browser, and doesn't stop the flight up a solved level" {
+  tab = open_game()
+  give(tab, "Blue", "Double")
+  give(tab, "Gold", "Double, less 1")
+  tab.right_click(css(".scene > svg"))
+  expect flag(tab).is_empty()
+  wait(2s)
+  expect flag(tab) == ["Step 1,000,000,000,000 has blue guest no. 500,000,000,000"]
+}
+
 test "the comma and the period move the picture by one step" {
   tab = open_game()
   nearest = drawn_x(tab, "[data-step='1']")
