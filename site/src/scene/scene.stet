@@ -53,7 +53,7 @@ pub view Scene() {
       viewBox="0 0 {@width} {@height}"
       role="img"
       aria-label="The endless staircase"
-      on.pointerdown={@pointers.press(event)}
+      on.pointerdown={if event.button == 0 { @pointers.press(event) }}
       on.pointermove={if @pointers.move(event) is some(motion) { follow(motion) }}
       on.pointerup={if @pointers.lift(event) { toggle_flag(event.x) }}
       on.pointercancel={@pointers.cancel(event)}
