@@ -80,8 +80,12 @@ pub fn pick_suggestion() {
 }
 
 pub fn give_order() {
-  // Only the rules can turn down the cards that were picked.
-  claim if old @can_give and old @order is some(given) { Attempt.give(order: given) called }
+  // Until the last order or a win, only the rules can turn down the cards that were picked.
+  claim if old @who is some(picked_who) and old @move is some(picked_move) {
+    old @attempt.orders.size == 15
+      or old @level.is_won_by(@attempt.stairs)
+      or Attempt.give(order: Order { who: picked_who, move: picked_move }) called
+  }
 
   if not @can_give { return }
   picked = @order else return
@@ -135,7 +139,7 @@ fn follow_change(before: Stairs) {
 fn show_notice() { Window.scroll_into_view("notice") }
 
 fn save_score() {
-  proved require @is_solved
+  proved require @level.is_won_by(@attempt.stairs)
 
   (won, order_count) = (copy @level, @attempt.orders.size)
   @saved.change(it => it.record(won, order_count))

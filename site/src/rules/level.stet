@@ -2,7 +2,7 @@
 import ./crowd { Color, Crowd }
 import ./order { Move, Order, Who }
 import ./pattern { Pattern }
-import ./run { Run }
+import ./run { Run, Whole }
 import ./stairs { Stairs }
 
 pub data Level {
@@ -47,6 +47,13 @@ pub fn Level.start(self) -> Stairs {
   queues =
     @waiting.map(color => Crowd { color, line: :queue(color), places: Run { first: 1, gap: 1 } })
   Stairs.of(@seated.crowds() + queues) else panic("a level's crowds overlap")
+}
+
+// A win is for the entire staircase, and free play has none.
+pub spec fn Level.is_won_by(self, stairs: Stairs) -> Bool {
+  @puzzle is some(puzzle) and every step: Whole {
+    if step.n >= 1 { puzzle.goal.holds_on(stairs, step.n) }
+  }
 }
 
 // Reads a tile such as "bg.", which has a letter for each color and a dot for an empty step.
