@@ -1,5 +1,9 @@
 import test_tabs { BrowserTab, becomes_true, css, role, wait }
 import ../helpers { choose_level, drawn_x, give, open_game, pick, stands_on }
+import ../rules/levels { levels, puzzle_count }
+import ../rules/model { Model, refusal_by_hand }
+import ../rules/order { Order }
+import ../words { move_label, who_label }
 
 with test_tabs
 
@@ -119,6 +123,34 @@ test "a clash marks everyone who would move to the shared step" {
   give(tab, "Everyone", "Halve")
   expect flag(tab) == ["Step 3 has no room"] and tab.count(css(".at-fault")) == 2
   expect tab.count(css(".at-fault[data-trip='5 to 3'], .at-fault[data-trip='6 to 3']")) == 2
+}
+
+test "every refused pair of cards marks just the arrows that the plain model blames" {
+  set_time_limit(120s)
+  tab = open_game()
+  choose_level(tab, 13)
+  level = levels[puzzle_count]
+  var model = Model.of(level.start().crowds, 100)
+  for _ in 0..each(0, 1) {
+    give(tab, "Everyone", "Climb 3")
+    expect model.obey(Order { who: :everyone, move: :climb(3) }) is none
+  }
+
+  for order in level.whos.flat_map(who => level.moves.map(move => Order { who, move })) {
+    trips = model.trips(order)
+    refusal = refusal_by_hand(trips) else continue
+    blamed = trips.filter(trip => match refusal {
+      :shared_step(step) => trip.from != trip.to and trip.to.number == step
+      :below_first_step => trip.to.number < 1
+    })
+
+    give(tab, who_label(order.who), move_label(order.move))
+    expect tab.count(css(".at-fault")) == blamed.size
+    for trip in blamed {
+      arrow = ".color-{trip.guest.color.name}[data-trip='{trip.from.number} to {trip.to.number}']"
+      expect tab.count(css(".at-fault{arrow}")) == 1
+    }
+  }
 }
 
 test "a sign gives its guest's color, and steps have their whole numbers up to 9,999" {
