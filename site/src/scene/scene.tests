@@ -98,6 +98,22 @@ test "a step that doesn't exist is turned down" {
   expect not tab.is_visible(role(:alert)) and flag(tab) == ["Step 7 has blue guest no. 7"]
 }
 
+test "commas and spaces in a step's number have to part it into threes" {
+  set_time_limit(120s)
+  tab = open_game()
+  for text in ["2,5", "1,00", "1 0", ",5", "5,", "1000,000"] {
+    look_at(tab, text)
+    expect tab.is_visible("Type a whole number from 1 to a trillion.")
+    expect tab.is_disabled("First step") and flag(tab).is_empty()
+  }
+
+  for text in ["2,500", "2 500", "2500", " 2500 "] {
+    look_at(tab, text)
+    expect flag(tab) == ["Step 2,500 has blue guest no. 2,500"]
+    tab.click("First step")
+  }
+}
+
 test "a refusal brings the shared step into view" {
   set_time_limit(120s)
   tab = open_game()
