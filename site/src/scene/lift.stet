@@ -3,9 +3,14 @@ import icons { Icon }
 import ./camera { Landmark }
 import ./flight { highest_step }
 
-// People write large numbers with commas or spaces.
+// People write large numbers with commas or spaces, which part the digits into threes.
 fn read_step(text: Str) -> Int? {
-  step = try text.replace(",", "").replace(" ", "").to_int()
+  number = text.trim().replace(" ", ",")
+  groups = (number.strip_prefix("+") else number).split(',').list()
+  is_in_threes = 1 <= groups[0].size <= 3 and groups[1..].all(group => group.size == 3)
+  if groups.size > 1 and not is_in_threes { return none }
+
+  step = try groups.join("").parse_digits(10)
   if 1 <= step <= highest_step { step } else { none }
 }
 
