@@ -162,3 +162,28 @@ test "the list shows each level's pattern" {
   )
   expect seats.join(" ").replace("seat color-", "") == "none none blue gold blue"
 }
+
+test "giving the orders that level 4's hint names wins it" {
+  tab = open_game()
+  choose_level(tab, 4)
+  tab.click("Hint")
+  (whos, moves) = (tab.texts(css(".suit-who .name")), tab.texts(css(".suit-move .name")))
+  hint = status(tab).lower_ascii()
+  for sentence in hint.split('.') {
+    who = whos.first_where(card => sentence.contains(card.lower_ascii())) else continue
+    move = moves.first_where(card => sentence.contains(card.lower_ascii())) else continue
+    give(tab, who, move)
+  }
+
+  expect tab.is_visible("Infinitely many guests, seated in 3 orders")
+}
+
+test "level 8's story says who gets a rose guest" {
+  tab = open_game()
+  choose_level(tab, 8)
+  expect tab.has_text(
+    css(".story"),
+    "Each blue guest and each gold guest gets a rose guest just below",
+  )
+  expect tab.is_visible(role(:img, "Goal: {"rose, blue, rose, gold, ".repeat(3)}and so on"))
+}
