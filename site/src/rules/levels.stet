@@ -58,7 +58,7 @@ pub const levels: List<Level> = [
     moves: [:climb(3), :descend(1)],
     puzzle: Puzzle {
       goal: tile("gb.."),
-      hint: "Let blue leap over gold, and then bring each of them down a step.",
+      hint: "Have the odd steps climb 3, so that blue leaps over gold. Then bring the even steps down 1. Lastly, bring blue down 1 more.",
       solution: [
         tell(:on_odd_steps, :climb(3)), tell(:on_even_steps, :descend(1)),
         tell(:wearing(:blue), :descend(1)),
@@ -118,7 +118,7 @@ pub const levels: List<Level> = [
   Level {
     id: "chaperones",
     title: "Chaperones",
-    story: "The rose group has come to keep the peace. Put one of them below every other guest.",
+    story: "The rose group has come to keep the peace. Each blue guest and each gold guest gets a rose guest just below.",
     seated: tile("bg"),
     waiting: [:rose],
     whos: [:everyone, :on_odd_steps, :on_even_steps, :wearing(:rose)],
