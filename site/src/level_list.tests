@@ -154,6 +154,14 @@ test "an order that would send someone below the first step is refused" {
   expect stands_on(tab, "blue 1", 1) and tab.attribute(css(".at-fault"), "data-trip") == "1 to 0"
 }
 
+test "a clash of three is told as a list" {
+  tab = open_game()
+  choose_level(tab, 9)
+  give(tab, "Gold", "Halve")
+  expect status(tab)
+    == "Refused: three people would share step 1. They are the blue guest who is already there, the gold guest with ticket 1 and the gold guest with ticket 2."
+}
+
 test "the list shows each level's pattern" {
   tab = open_game()
   tab.click("Level 1 of 12")

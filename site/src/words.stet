@@ -99,10 +99,10 @@ pub fn explain_refusal(refusal: Refusal, stairs: Stairs, order: Order) -> Notice
     :shared_step(step) => {
       place = Place { line: :stairs, number: step }
       arrivals = trips_at([place], stairs.crowds, after).filter(trip => trip.to == place)
-      count = if arrivals.size == 2 { "two" } else { "{arrivals.size}" }
+      count = count_in_words(arrivals.size)
       Notice {
         headline: "Refused: {count} people would share step {step.with_commas()}.",
-        detail: "They are {arrivals.map(traveler).join(" and ")}.",
+        detail: "They are {join_with_and(arrivals.map(traveler))}.",
       }
     }
     :below_first_step => {
@@ -114,6 +114,22 @@ pub fn explain_refusal(refusal: Refusal, stairs: Stairs, order: Order) -> Notice
       }
     }
   }
+}
+
+fn count_in_words(count: Int) -> Text {
+  match count {
+    2 => "two"
+    3 => "three"
+    else => "{count}"
+  }
+}
+
+// Gives "A and B", or "A, B and C".
+fn join_with_and(names: [Text]) -> Text {
+  require names.size >= 2
+
+  last = names.size - 1
+  "{names[..last].join(", ")} and {names[last]}"
 }
 
 fn traveler(trip: Trip) -> Text {

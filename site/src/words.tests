@@ -28,7 +28,7 @@ test "a clash names the step, and everyone who would be on it" {
   expect refusal_of("....b", :wearing(:mint), :multiply(3))
     == "Refused: two people would share step 15. They are the blue guest who is already there and the mint guest with ticket 5."
   expect refusal_of(".gbb", :wearing(:blue), :halve)
-    == "Refused: 3 people would share step 2. They are the gold guest who is already there and the blue guest from step 3 and the blue guest from step 4."
+    == "Refused: three people would share step 2. They are the gold guest who is already there, the blue guest from step 3 and the blue guest from step 4."
 }
 
 test "a fall names who would fall furthest" {
@@ -59,10 +59,12 @@ test "every pair of cards that's refused on the way through a level names the ri
       if refusal is :shared_step(step) {
         names =
           trips.filter(trip => trip.to == Place { line: :stairs, number: step }).map(name_by_hand)
-        count = if names.size == 2 { "two" } else { "{names.size}" }
+        count = ["two", "three"][names.size - 2]
         expect notice.headline == "Refused: {count} people would share step {step}."
         listed = notice.detail.strip_prefix("They are ")?.strip_suffix(".") else ""
-        expect listed.split_text(" and ").list().map(name => "{name}").sorted() == names.sorted()
+        (others, last) = listed.cut_text(" and ")
+        found = others.split_text(", ").list() + [last else ""]
+        expect found.map(name => "{name}").sorted() == names.sorted()
       } else {
         fall = trips.min_by(trip => trip.to.number) else panic("the model is empty")
         expect notice.detail == "There would be nowhere to stand for {name_by_hand(fall)}."
