@@ -1,4 +1,4 @@
-import test_tabs { BrowserTab, css, open_blank_tab, role }
+import test_tabs { BoundingBox, BrowserTab, css, open_blank_tab, role }
 
 // Without motion, every movement ends at once.
 pub fn open_game(has_motion: Bool = false) -> BrowserTab {
@@ -42,3 +42,7 @@ pub fn choose_level(tab: BrowserTab, number: Int) {
 }
 
 pub fn title(tab: BrowserTab) -> Text { tab.texts(css("#level-title"))[0] }
+
+pub fn overlap(a: BoundingBox, b: BoundingBox) -> Bool {
+  a.x < b.x + b.width and b.x < a.x + a.width and a.y < b.y + b.height and b.y < a.y + a.height
+}

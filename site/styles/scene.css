@@ -41,7 +41,7 @@
 .skin-3 { fill: #99633f }
 .skin-4 { fill: #e0a878 }
 
-.ticket { fill: var(--crowd); font-size: 26px; font-weight: 600 }
+.ticket { fill: var(--crowd); font-size: 32px; font-weight: 600 }
 .queue-tail { fill: var(--crowd); opacity: 0.6; mask: repeating-linear-gradient(90deg, #000 0 3px, #0000 0 5px) }
 .arrow { animation: appear 0.25s }
 .shaft { fill: none; stroke: var(--crowd); stroke-width: 1.6; opacity: 0.85 }

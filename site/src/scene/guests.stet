@@ -41,9 +41,8 @@ pub view Guests(perspective: Perspective, from: Stairs, to: List<Crowd>, progres
       transform={hop.at(progress).transform()}
     >
       <Figure guest={trip.guest}/>
-      // The queues behind the front one have no room for numbers.
-      if trip.to.line == :queue(:gold) and trip.guest.ticket <= numbered_tickets {
-        <text class="ticket" y="30">"{trip.guest.ticket}"</text>
+      if trip.to.line is :queue(_) and trip.guest.ticket <= numbered_tickets {
+        <text class="ticket" y="33">"{trip.guest.ticket}"</text>
       }
     </g>
   }

@@ -6,6 +6,9 @@ import ../rules/crowd { Color, Line, Place }
 // Steps and people are drawn in units of which a step is this many wide.
 pub const step_units = 100.0
 
+// A queue begins this far along the one before, which by then passes clear above its hats.
+const queue_stagger = 0.85
+
 // A point in pixels, and how many pixels a unit takes there.
 pub data Spot { x: F64, y: F64, scale: F64 }
 
@@ -19,7 +22,8 @@ pub fn Spot.shifted(self, right: F64, down: F64) -> Spot {
 }
 
 // The size is in pixels, and `camera` is the step that's drawn nearest, at the bottom left.
-pub data Perspective { width: F64, height: F64, camera: F64 = 1.0 }
+// `queues` are the tour groups that have a place on the lawn, from left to right.
+pub data Perspective { width: F64, height: F64, camera: F64 = 1.0, queues: List<Color> = [] }
 
 pub fn Perspective.step_width(self) -> F64 { min(@width / 18.0, @height / 6.2).clamp(42.0, 96.0) }
 
@@ -81,17 +85,18 @@ pub fn Perspective.spot(self, place: Place) -> Spot {
 
 // Each queue runs across the lawn, and off to the horizon.
 fn Perspective.in_queue(self, color: Color, number: Int) -> Spot {
-  row = F64(Int(color) - Int(Color.gold))
-  width = @step_width()
+  rank = @queues.find(color) else panic("the lawn has no such queue")
+  left = max(@width * 0.27, @step_width() * 2.7)
+  length = (@width - left) / (1.0 + queue_stagger * F64(@queues.size - 1))
   head = Spot {
-    x: max(@width * 0.27, width * 2.7) + row * width * 0.9,
-    y: @height - width * (0.32 + row * 0.4),
-    scale: @foot().scale * (0.62 - row * 0.09),
+    x: left + F64(rank) * queue_stagger * length,
+    y: @height - @step_width() * 0.32,
+    scale: @foot().scale * 0.62,
   }
 
-  factor = (1.0 - head.scale * 68.0 / (@width - head.x)).pow(F64(number - 1))
+  factor = (1.0 - head.scale * 68.0 / length).pow(F64(number - 1))
   Spot {
-    x: @width + (head.x - @width) * factor,
+    x: head.x + length * (1.0 - factor),
     y: @horizon() + (head.y - @horizon()) * factor,
     scale: head.scale * factor,
   }

@@ -14,7 +14,12 @@ var width = 1280.0
 var height = 460.0
 var pointers = gestures.Pointers.new()
 
-live perspective = Perspective { width: @width, height: @height, camera: camera.position }
+live perspective = Perspective {
+  width: @width,
+  height: @height,
+  camera: camera.position,
+  queues: game.level.waiting,
+}
 
 // The steps show the old seating until the guests have landed.
 live settled = march.current?.from else game.attempt.stairs

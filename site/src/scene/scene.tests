@@ -1,5 +1,5 @@
 import test_tabs { BrowserTab, becomes_true, css, role, wait }
-import ../helpers { choose_level, drawn_x, give, open_game, pick, stands_on }
+import ../helpers { choose_level, drawn_x, give, open_game, overlap, pick, stands_on }
 import ../rules/levels { levels, puzzle_count }
 import ../rules/model { Model, refusal_by_hand }
 import ../rules/order { Order }
@@ -24,6 +24,29 @@ test "each guest is drawn on the step that they were sent to" {
     and tab.texts(css("[data-guest='gold 7'] .ticket")) == ["7"]
   give(tab, "Gold", "Double")
   expect stands_on(tab, "gold 4", 8) and tab.count(css(".ticket")) == 0
+}
+
+test "every queue shows its first tickets, and nobody covers its first guests" {
+  set_time_limit(120s)
+  (across, down, least_ticket_height) = each((1366, 768, 12.0), (360, 640, 5.0))
+  tab = open_game()
+  tab.resize(across, down)
+  for number in [1, 7, 8, 11, 13] {
+    choose_level(tab, number)
+    everyone = tab.bounding_boxes(css(".guest"))
+    for color in levels[number - 1].waiting {
+      expect tab.texts(css(".color-{color.name} .ticket")).reversed()
+        == List.filled_by(10, i => "{i + 1}")
+      for ticket in 1..=3 {
+        guest = "[data-guest='{color.name} {ticket}']"
+        expect tab.bounding_box(css("{guest} .ticket")).height >= least_ticket_height
+
+        // A guest's box takes in their ticket.
+        box = tab.bounding_box(css(guest))
+        expect everyone.count(other => overlap(box, other)) == 1
+      }
+    }
+  }
 }
 
 test "guests hop to their new steps, and an undo in mid-hop brings them home" {
