@@ -1,4 +1,4 @@
-// On a short screen, the cards and the picture can't be seen at once.
+// What stays in the window, or is scrolled into it, when there isn't room for the whole page.
 import random
 import test_tabs { BrowserTab, css, wait }
 import ./helpers { choose_level, give, open_game, pick, status }
@@ -9,6 +9,40 @@ with test_tabs
 fn is_on_screen(tab: BrowserTab, selector: Str, height: Int) -> Bool {
   box = tab.bounding_box(css(selector))
   box.y.round() >= 0.0 and (box.y + box.height).round() <= F64(height)
+}
+
+// The smallest windows that have to show the stairs, the notice and the main button together.
+const named_windows: List<(Int, Int)> = [(360, 640), (844, 390), (1366, 600)]
+
+fn expect_on_screen(tab: BrowserTab, selectors: [Text], height: Int) {
+  expect selectors.filter(selector => not is_on_screen(tab, selector, height)) == []
+}
+
+test "an order plays in the same window as its button" {
+  set_time_limit(120s)
+  (width, height) = named_windows[each(0..3)]
+  tab = open_game()
+  tab.resize(width, height)
+  for (number, colors) in [(12, "blue gold rose"), (13, "blue")] {
+    choose_level(tab, number)
+    give(tab, "Everyone", "Double")
+    expect_on_screen(tab, [".notice", ".announcement button"], height)
+    expect_on_screen(tab, List.filled_by(6, i => "[data-step='{i + 1}']"), height)
+    for color in colors.split(' ') {
+      expect_on_screen(tab, List.filled_by(3, i => "[data-guest='{color} {i + 1}']"), height)
+    }
+  }
+}
+
+test "a win plays in the same window as the button that goes on" {
+  (width, height) = named_windows[each(0..3)]
+  tab = open_game()
+  tab.resize(width, height)
+  give(tab, "Blue", "Double")
+  give(tab, "Gold", "Double, less 1")
+  wait(2s)
+  expect tab.has_text(css(".flag"), "Step 1,000,000,000,000")
+  expect_on_screen(tab, [".flag span", ".notice", ".applause .lamp"], height)
 }
 
 test "a phone on its side shows the flight up a solved staircase" {
