@@ -1,7 +1,8 @@
 // What stays in the window, or is scrolled into it, when there isn't room for the whole page.
 import random
 import test_tabs { BrowserTab, css, wait }
-import ./helpers { choose_level, give, open_game, pick, status }
+import ./helpers { choose_level, give, open_game, orders, overlap, pick, status }
+import ./rules/levels { levels }
 
 with test_tabs
 
@@ -43,6 +44,66 @@ test "a win plays in the same window as the button that goes on" {
   wait(2s)
   expect tab.has_text(css(".flag"), "Step 1,000,000,000,000")
   expect_on_screen(tab, [".flag span", ".notice", ".applause .lamp"], height)
+}
+
+// The lamp is "Give the order", or after a win, the button that goes on.
+fn expect_play_in_sight(tab: BrowserTab, height: Int) {
+  expect_on_screen(tab, ["#scene", ".notice", ".lamp"], height)
+  expect tab.bounding_box(css("#scene")).height >= 220.0
+  expect not tab.overflows_horizontally(css("html"))
+  if tab.is_disabled(css(".lamp")) { return }
+
+  // Pointing fails where the button is covered or cut off, unless it scrolls, which moves the box.
+  lamp = tab.bounding_box(css(".lamp"))
+  for y in [2.0, lamp.height - 2.0] { tab.point_at(css(".lamp"), lamp.width / 2.0, y) }
+  expect tab.bounding_box(css(".lamp")) == lamp
+}
+
+// Plays a level by its hints, or else gives free play a long refusal and 15 orders.
+fn play_in_sight(tab: BrowserTab, number: Int, height: Int) {
+  choose_level(tab, number)
+  expect_play_in_sight(tab, height)
+  story = tab.bounding_box(css(".story"))
+  expect not tab.bounding_boxes(css(".guest")).any(guest => overlap(guest, story))
+
+  if levels[number - 1].puzzle is some(puzzle) {
+    for _ in 0..puzzle.par() {
+      for button in ["Hint", "Pick the next cards"] { tab.click(button) }
+      expect_play_in_sight(tab, height)
+      tab.click("Give the order")
+    }
+
+    expect tab.is_visible("Play it again")
+  } else {
+    give(tab, "Gold", "Halve")
+    expect status(tab).starts_with("Refused: three people")
+    expect_play_in_sight(tab, height)
+    for _ in 0..15 { give(tab, "Everyone", "Double, less 1") }
+    expect orders(tab).size == 15
+  }
+
+  expect_play_in_sight(tab, height)
+  tab.click("Undo")
+  expect_play_in_sight(tab, height)
+}
+
+test "every level is played with the stairs, the notice and the main button in sight" {
+  set_time_limit(300s)
+  (width, height) = named_windows[each(0..3)]
+  tab = open_game()
+  tab.resize(width, height)
+  for number in 1..=levels.size { play_in_sight(tab, number, height) }
+}
+
+test "a larger window keeps the stairs, the notice and the main button in sight too" {
+  set_time_limit(120s)
+  seed = each(0..9)
+  var rng = random.new(seed)
+  (least_width, least_height) = named_windows[seed % 3]
+  (width, height) = (least_width + rng.below(450), least_height + rng.below(450))
+  tab = open_game()
+  tab.resize(width, height)
+  for number in [1 + rng.below(12), 13] { play_in_sight(tab, number, height) }
 }
 
 test "a phone on its side shows the flight up a solved staircase" {
