@@ -98,3 +98,11 @@ test "each card has its own key" with test_tabs {
     expect tab.is_checked(role(:radio, card.name))
   }
 }
+
+test "a card stays lifted while the pointer rests on its bottom edge" with test_tabs {
+  tab = open_game()
+  card = css(".suit-who:first-of-type")
+  at_rest = tab.bounding_box(card)
+  tab.point_at(card, at_rest.width / 2.0, at_rest.height - 1.5)
+  expect tab.bounding_box(card).y == at_rest.y - 3.0
+}
