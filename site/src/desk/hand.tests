@@ -106,3 +106,19 @@ test "a card stays lifted while the pointer rests on its bottom edge" with test_
   tab.point_at(card, at_rest.width / 2.0, at_rest.height - 1.5)
   expect tab.bounding_box(card).y == at_rest.y - 3.0
 }
+
+// A step fails if the page never comes to rest after it.
+test "a card holds still wherever the pointer rests along its edges" with test_tabs {
+  set_time_limit(120s)
+  tab = if each(false, true) { open_every_card() } else { open_game() }
+  card = css(".suit-move:first-of-type")
+  at_rest = tab.bounding_box(card)
+  (width, height) = (at_rest.width, at_rest.height)
+  for inset in [1.0, 2.0, 3.0, 4.0] {
+    for (x, y) in [(inset, 30.0), (width - inset, 30.0), (30.0, inset), (30.0, height - inset)] {
+      tab.hover(css(".sentence"))
+      tab.point_at(card, x, y)
+      expect tab.bounding_box(card).y < at_rest.y
+    }
+  }
+}
