@@ -14,6 +14,8 @@
 .suit-move { background: #ded6ff }
 .order-card input { position: absolute; inset: 0; z-index: 1; width: 100%; height: 100%; margin: 0; opacity: 0; cursor: pointer }
 .order-card:hover { translate: 0 -3px }
+/* A lifted card still covers the place that it left, so that it stays under the pointer. */
+.order-card:hover::after { content: ""; position: absolute; inset: 0 0 -3px }
 .order-card:has(:checked) { translate: 0 -7px; rotate: -2deg; box-shadow: 0 0 0 2px var(--night), 0 0 0 5px var(--lamp), 0 8px 22px #ffd27a66 }
 .order-card:has(:focus-visible) { outline: 3px solid #6a4dff }
 .suits fieldset:has(:checked) .order-card:not(:has(:checked), :hover) { opacity: 0.85 }
