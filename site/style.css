@@ -5,6 +5,7 @@
 @import "./styles/cards.css";
 @import "./styles/dialogs.css";
 @import "./styles/narrow.css";
+@import "./styles/fitted.css";
 
 @palette { color: #8f7bff }
 

@@ -26,7 +26,8 @@ view Page() {
       <Lift/>
     </div>
     <Status/>
-    <div class="desk">
+    // Each level gets a new desk, which is scrolled to its top.
+    <div class="desk" key={game.level_index}>
       <Chart/>
       if game.is_solved and game.level.puzzle is some(puzzle) {
         <Applause puzzle={puzzle}/>

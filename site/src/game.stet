@@ -135,7 +135,7 @@ fn follow_change(before: Stairs) {
   if @is_solved or not @attempt.has_orders_left() { show_notice() }
 }
 
-// On a short screen, reaching the cards can scroll the notice out of the window.
+// In a small window, reaching the cards can scroll the notice out of the window.
 fn show_notice() { Window.scroll_into_view("notice") }
 
 fn save_score() {

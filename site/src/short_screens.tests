@@ -48,7 +48,7 @@ test "a win plays in the same window as the button that goes on" {
 
 // The lamp is "Give the order", or after a win, the button that goes on.
 fn expect_play_in_sight(tab: BrowserTab, height: Int) {
-  expect_on_screen(tab, ["#scene", ".notice", ".lamp"], height)
+  expect_on_screen(tab, ["#scene", ".notice", ".lamp", ".desk"], height)
   expect tab.bounding_box(css("#scene")).height >= 220.0
   expect not tab.overflows_horizontally(css("html"))
   if tab.is_disabled(css(".lamp")) { return }
@@ -73,7 +73,7 @@ fn play_in_sight(tab: BrowserTab, number: Int, height: Int) {
       tab.click("Give the order")
     }
 
-    expect tab.is_visible("Play it again")
+    expect not overlap(tab.bounding_box(css(".applause p")), tab.bounding_box(css(".logbook")))
   } else {
     give(tab, "Gold", "Halve")
     expect status(tab).starts_with("Refused: three people")

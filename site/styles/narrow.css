@@ -4,8 +4,9 @@
   .applause { min-height: 12rem }
 }
 
-/* On a phone there's no sky to spare, so the heading and the lift get rows of their own. */
-@media (width < 50rem) {
+/* On a phone there's no sky to spare, so the heading and the lift get rows of their own. The
+   same goes for the low windows that fitted.css lays out in two columns. */
+@media (width < 50rem), (24rem <= height < 36rem), (width < 78rem) and (24rem <= height < 45rem) {
   .game { grid-template-rows: auto auto 1fr }
   .stage { background: #15163f }
   .heading { position: static; padding: 0.6rem 0.9rem 0.5rem }
