@@ -75,7 +75,23 @@ test "orders can be undone, redone and cleared" {
   tab.click("Redo")
   expect orders(tab) == ["Blue ×2", "Blue ×2−1"] and tab.is_disabled("Redo")
   tab.click("Start over")
-  expect orders(tab).is_empty() and tab.is_disabled("Undo") and tab.is_disabled("Start over")
+  expect orders(tab).is_empty() and tab.is_disabled("Start over")
+  tab.click("Undo")
+  expect orders(tab) == ["Blue ×2", "Blue ×2−1"]
+  tab.click("Redo")
+  expect orders(tab).is_empty() and tab.is_disabled("Redo")
+}
+
+test "Undo takes back playing it again, in one press" {
+  tab = open_game()
+  give(tab, "Blue", "Double")
+  give(tab, "Gold", "Double, less 1")
+  tab.click("Play it again")
+  expect orders(tab).is_empty()
+  tab.press("ctrl+z")
+  expect orders(tab) == ["Blue ×2", "Gold ×2−1"] and tab.is_visible("Next level")
+  tab.press("ctrl+shift+z")
+  expect orders(tab).is_empty() and tab.is_visible("Give the order")
 }
 
 test "the guests take 15 orders and no more" {

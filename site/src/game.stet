@@ -115,8 +115,8 @@ pub fn give_again() {
 
 pub fn start_over() {
   before = copy @attempt.stairs
+  @history.record(@attempt)
   @attempt = Attempt(@level.start())
-  @history.clear()
   follow_change(before)
 }
 

@@ -24,7 +24,9 @@ const steps_judged = 60
 data Sitting {
   number: Int,
   given: List<Order> = [],
-  undone: List<Order> = [],
+  // What Undo and Redo would bring back, with the nearest last.
+  earlier: List<List<Order>> = [],
+  undone: List<List<Order>> = [],
   is_refused: Bool = false,
 }
 
@@ -61,9 +63,13 @@ fn Sitting.give(edit self, tab: BrowserTab, order: Order) {
 
   var model = @model()
   @is_refused = model.obey(order) is not none
-  if @is_refused { return }
-  @given.push(order)
+  if not @is_refused { @change_to(@given + [order]) }
+}
+
+fn Sitting.change_to(edit self, take given: List<Order>) {
+  @earlier.push(replace(edit @given, given))
   @undone.clear()
+  @is_refused = false
 }
 
 fn Sitting.expect_shown(self, tab: BrowserTab) {
@@ -74,7 +80,7 @@ fn Sitting.expect_shown(self, tab: BrowserTab) {
   expect tab.is_visible(role(:img, "Now: {seats}, and so on"))
   expect status(tab).starts_with("Refused") == @is_refused
   expect tab.is_visible("Play it again") == @is_won()
-  expect tab.is_disabled("Undo") == @given.is_empty()
+  expect tab.is_disabled("Undo") == @earlier.is_empty()
   expect tab.is_disabled("Redo") == @undone.is_empty()
 }
 
@@ -94,21 +100,21 @@ test "the page agrees with a plain model through orders, undos, wins and reloads
       :give_next => sitting.give(tab, solution[sitting.given.size % solution.size])
       :undo => {
         tab.press("ctrl+z")
-        if sitting.given.pop() is some(last) {
-          sitting.undone.push(last)
+        if sitting.earlier.pop() is some(last) {
+          sitting.undone.push(replace(edit sitting.given, last))
           sitting.is_refused = false
         }
       }
       :redo => {
         tab.press("ctrl+shift+z")
         if sitting.undone.pop() is some(next) {
-          sitting.given.push(next)
+          sitting.earlier.push(replace(edit sitting.given, next))
           sitting.is_refused = false
         }
       }
       :start_over => if not sitting.given.is_empty() {
         tab.click("Start over")
-        sitting = Sitting { number: sitting.number }
+        sitting.change_to([])
       }
       :change_level => {
         number = level_numbers[rng.below(3)]
