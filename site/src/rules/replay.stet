@@ -1,0 +1,43 @@
+// Only an attempt's orders are kept, so it's brought back by giving them again.
+import ./attempt { Attempt, max_orders }
+import ./level { Level }
+import ./order { Order }
+import ./stairs { are_sent, is_fair }
+
+// Whether a player at `before` could give the order, and be left at `after` without a win.
+spec fn plays_on(level: Level, before: Attempt, order: Order, after: Attempt) -> Bool {
+  level.whos.has(order.who)
+    and level.moves.has(order.move)
+    and is_fair(none, before.stairs.crowds, order)
+    and are_sent(before.stairs.crowds, order, after.stairs.crowds)
+    and after.orders == before.orders + [order]
+    and not level.is_won_by(after.stairs)
+}
+
+// The attempt at the level's start, and after each of the orders. If they aren't an unfinished
+// attempt at this level, there's only the start.
+pub fn replay(level: Level, orders: [Order]) -> List<Attempt> {
+  claim result.size == 1 or (result.size == orders.size + 1 and orders.size <= 15)
+  claim result[0].stairs == level.start() and result[0].orders.is_empty()
+  claim every i in 1..result.size { plays_on(level, result[i - 1], orders[i - 1], result[i]) }
+
+  start = Attempt(level.start())
+  if orders.size > max_orders { return [start] }
+
+  var stages: List<Attempt> = [start]
+  for at, order in orders {
+    stages.push(play_on(level, stages[at], order) else return [start])
+  }
+
+  stages
+}
+
+fn play_on(level: Level, before: Attempt, order: Order) -> Attempt? {
+  claim if result is some(after) { plays_on(level, before, order, after) }
+
+  if not level.whos.has(order.who) or not level.moves.has(order.move) { return none }
+  var attempt = before
+  if attempt.give(order) is not none { return none }
+  if level.puzzle is some(puzzle) and puzzle.goal.first_flaw(attempt.stairs) is none { return none }
+  attempt
+}
