@@ -6,12 +6,13 @@ import ./desk/logbook { Logbook }
 import ./desk/status { Status }
 import ./game
 import ./heading { Heading }
+import ./kept
 import ./keys
 import ./scene/lift { Lift }
 import ./scene/scene { Scene }
 
-// Nothing is saved but the score of a level that's solved, which save_score requires.
-claim never uses Storage.set except [game.save_score]
+// Only a win changes a score: save_score requires one, and the other two claim to write other keys.
+claim never uses Storage.set except [game.save_score, kept.save_orders, kept.save_last_level]
 
 view Page() {
   var listener = shortcuts.Listener()

@@ -70,6 +70,9 @@ test "a crowd can be split into three thousand, and a preview can double that" {
   expect stands_on(tab, "blue 1", 10) and stands_on(tab, "blue 2", 15)
   pick(tab, "Everyone", "Halve")
   expect tab.count(css("[data-trip='15 to 8']")) == 1
+
+  tab.reload()
+  expect orders(tab).size == 15 and tab.count(css(".crowds li")) == 3072 + 3
 }
 
 test "no run of clicks and keys breaks the page" {

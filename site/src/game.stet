@@ -1,6 +1,7 @@
 // The state of play: the level, the attempt at it, and the cards that have been picked.
 import storage
 import extra/undo
+import ./kept
 import ./rules/attempt { Attempt }
 import ./rules/levels { levels }
 import ./rules/order { Move, Order, Who }
@@ -12,11 +13,16 @@ import ./scene/march
 live saved = storage.slot("endless-stairs-scores", Scores())
 pub live scores = @saved.value
 
-pub var level_index = @scores.first_unsolved(levels)
-pub var attempt = Attempt(levels[@level_index].start())
+// A level as it opens, with its kept orders given and ready to be undone.
+data Opening { index: Int, attempt: Attempt, history: undo.History<Attempt> }
+
+var first_opening = choose_first_opening()
+
+pub var level_index = @first_opening.index
+pub var attempt = @first_opening.attempt
 pub var who: Who? = none
 pub var move: Move? = none
-var history = undo.History<Attempt>.new()
+var history = @first_opening.history
 
 // Why the picked cards were refused. It lasts until they or the stairs change.
 pub var refusal: Refusal? = none
@@ -46,10 +52,32 @@ fn order_of(picked_who: Who?, picked_move: Move?) -> Order? {
   Order { who: try picked_who, move: try picked_move }
 }
 
+fn opening_of(index: Int) -> Opening {
+  var stages = kept.stages(levels[index])
+  latest = stages.pop() else panic("a level has no start")
+
+  // Undo reaches back past any number of fresh starts.
+  var earlier = undo.History<Attempt>.new(max_steps: Size.largest())
+  for stage in take stages { earlier.record(stage) }
+
+  Opening { index, attempt: latest, history: earlier }
+}
+
+fn choose_first_opening() -> Opening {
+  if kept.last_level() is some(index) {
+    opening = opening_of(index)
+    if not opening.attempt.orders.is_empty() { return opening }
+  }
+
+  opening_of(@scores.first_unsolved(levels))
+}
+
 pub fn open_level(index: Int) {
+  opening = opening_of(index)
   @level_index = index
-  @attempt = Attempt(@level.start())
-  @history.clear()
+  @attempt = opening.attempt
+  @history = opening.history
+  kept.save_last_level(@level)
   put_cards_back()
   march.halt()
   camera.reset()
@@ -122,6 +150,7 @@ pub fn start_over() {
 
 fn follow_change(before: Stairs) {
   put_cards_back()
+  keep_attempt()
   march.go(before, @attempt.stairs)
   if @is_solved {
     save_score()
@@ -137,6 +166,17 @@ fn follow_change(before: Stairs) {
 
 // In a small window, reaching the cards can scroll the notice out of the window.
 fn show_notice() { Window.scroll_into_view("notice") }
+
+fn keep_attempt() {
+  // An unfinished attempt is kept whole, and a won one isn't kept.
+  claim before kept.save_orders(kept_level, orders) {
+    kept_level == @level
+      and if @level.is_won_by(@attempt.stairs) { orders.is_empty() } else { orders == @attempt.orders }
+  }
+
+  kept.save_orders(@level, if @is_solved { [] } else { @attempt.orders })
+  kept.save_last_level(@level)
+}
 
 fn save_score() {
   proved require @level.is_won_by(@attempt.stairs)

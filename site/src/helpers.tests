@@ -46,3 +46,10 @@ pub fn title(tab: BrowserTab) -> Text { tab.texts(css("#level-title"))[0] }
 pub fn overlap(a: BoundingBox, b: BoundingBox) -> Bool {
   a.x < b.x + b.width and b.x < a.x + a.width and a.y < b.y + b.height and b.y < a.y + a.height
 }
+
+pub fn flag(tab: BrowserTab) -> List<Text> { tab.texts(css(".flag")) }
+
+pub fn look_at(tab: BrowserTab, step: Str) {
+  tab.type("Step to look at", step)
+  tab.click("Go to that step")
+}

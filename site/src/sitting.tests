@@ -30,6 +30,13 @@ data Sitting {
   is_refused: Bool = false,
 }
 
+// Sits down at a level, given the orders that are kept for each.
+fn Sitting.resume(number: Int, kept: Map<Int, List<Order>>) -> Sitting {
+  var sitting = Sitting { number }
+  for order in kept.get(number) else [] { sitting.change_to(sitting.given + [order]) }
+  sitting
+}
+
 fn Sitting.level(self) -> Level { levels[@number - 1] }
 
 fn Sitting.puzzle(self) -> Puzzle { @level().puzzle else panic("the level has no puzzle") }
@@ -86,7 +93,7 @@ fn Sitting.expect_shown(self, tab: BrowserTab) {
 
 test "the page agrees with a plain model through orders, undos, wins and reloads" with test_tabs {
   set_time_limit(300s)
-  var rng = random.new(each(1, 2, 3)), best = Map<Text, Int>()
+  var rng = random.new(each(1, 2, 3)), best = Map<Text, Int>(), kept = Map<Int, List<Order>>()
   var sitting = Sitting { number: level_numbers[rng.below(3)] }
   tab = open_game()
   choose_level(tab, sitting.number)
@@ -119,17 +126,20 @@ test "the page agrees with a plain model through orders, undos, wins and reloads
       :change_level => {
         number = level_numbers[rng.below(3)]
         choose_level(tab, number)
-        if number != sitting.number { sitting = Sitting { number } }
+        if number != sitting.number { sitting = Sitting.resume(number, kept) }
       }
       :reload => {
         tab.reload()
-        expect title(tab) == "Room for everyone" and orders(tab).is_empty()
-        choose_level(tab, sitting.number)
-        sitting = Sitting { number: sitting.number }
+        sitting = Sitting.resume(sitting.number, kept)
+        if sitting.given.is_empty() {
+          expect title(tab) == "Room for everyone" and orders(tab).is_empty()
+          choose_level(tab, sitting.number)
+        }
       }
     }
 
     sitting.expect_shown(tab)
+    kept[sitting.number] = if sitting.is_won() { [] } else { sitting.given }
     if sitting.is_won() {
       best[level.id] = min(sitting.given.size, best.get(level.id) else 15)
     }

@@ -1,9 +1,11 @@
 // An endless crowd of people who wear one color and stand evenly spaced.
+import json { Json }
 import ./run { Run, Whole }
 
 part proofs/crowd
 
 pub type Color = blue | gold | rose | mint
+Color is Json
 
 // People stand on the stairs, or else in their tour group's queue, whose places are numbered too.
 pub type Line = stairs | queue(Color)

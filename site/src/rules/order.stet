@@ -1,4 +1,5 @@
 // An order is two cards: one says who must move, and the other says how.
+import json { Json }
 import ./crowd { Color, Crowd, Person, are_all_apart, are_apart, is_among }
 import ./run { Run, Whole }
 
@@ -8,10 +9,13 @@ pub type Amount = Int where 1 <= it <= 5
 
 // Only a color calls a tour group out of its queue. The other cards are for those on the stairs.
 pub type Who = everyone | wearing(Color) | on_odd_steps | on_even_steps | on_every_third_step
+Who is Json
 
 pub type Move = multiply(Amount) | double_less_one | halve | climb(Amount) | descend(Amount)
+Move is Json
 
 pub data Order { who: Who, move: Move }
+Order is Json
 
 pub spec fn Who.calls(self, person: Person) -> Bool {
   match self {

@@ -1,18 +1,11 @@
-import test_tabs { BrowserTab, becomes_true, css, role, wait }
-import ../helpers { choose_level, drawn_x, give, open_game, overlap, pick, stands_on }
+import test_tabs { becomes_true, css, role, wait }
+import ../helpers { choose_level, drawn_x, flag, give, look_at, open_game, overlap, pick, stands_on }
 import ../rules/levels { levels, puzzle_count }
 import ../rules/model { Model, refusal_by_hand }
 import ../rules/order { Order }
 import ../words { move_label, who_label }
 
 with test_tabs
-
-fn flag(tab: BrowserTab) -> List<Text> { tab.texts(css(".flag")) }
-
-fn look_at(tab: BrowserTab, step: Str) {
-  tab.type("Step to look at", step)
-  tab.click("Go to that step")
-}
 
 test "each guest is drawn on the step that they were sent to" {
   tab = open_game()
