@@ -171,7 +171,11 @@ fn keep_attempt() {
   // An unfinished attempt is kept whole, and a won one isn't kept.
   claim before kept.save_orders(kept_level, orders) {
     kept_level == @level
-      and if @level.is_won_by(@attempt.stairs) { orders.is_empty() } else { orders == @attempt.orders }
+      and if @level.is_won_by(@attempt.stairs) {
+        orders.is_empty()
+      } else {
+        orders == @attempt.orders
+      }
   }
 
   kept.save_orders(@level, if @is_solved { [] } else { @attempt.orders })

@@ -1,5 +1,7 @@
 import test_tabs { becomes_true, css, role, wait }
-import ../helpers { choose_level, drawn_x, flag, give, look_at, open_game, overlap, pick, stands_on }
+import ../helpers {
+  choose_level, drawn_x, flag, give, look_at, open_game, overlap, pick, stands_on,
+}
 import ../rules/levels { levels, puzzle_count }
 import ../rules/model { Model, refusal_by_hand }
 import ../rules/order { Order }
