@@ -143,8 +143,24 @@ test "a hint gives a nudge, and then picks the cards for someone who's on the ri
 
   give(tab, "Blue", "Double")
   tab.click("Hint")
-  expect status(tab).ends_with("Start over if you'd like to be shown the way.")
+  expect status(tab).ends_with("Undo 1 order if you'd like to be shown the way.")
   expect not tab.is_visible("Pick the next cards")
+}
+
+test "off the solution, a hint counts the orders to undo, even those that match it again" {
+  tab = open_game()
+  choose_level(tab, 2)
+  for _ in 0..2 { give(tab, "Blue", "Double") }
+  tab.click("Hint")
+  expect status(tab).ends_with("below those. Undo 1 order if you'd like to be shown the way.")
+
+  give(tab, "Blue", "Down 1")
+  give(tab, "Gold", "Double")
+  tab.click("Hint")
+  expect status(tab).ends_with(" Undo 3 orders if you'd like to be shown the way.")
+  for _ in 0..3 { tab.click("Undo") }
+  tab.click("Hint")
+  expect status(tab).ends_with("below those.") and tab.is_visible("Pick the next cards")
 }
 
 test "a level can be played by keyboard, and a solved one takes no more orders" {

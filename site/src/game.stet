@@ -37,7 +37,6 @@ pub live order = order_of(@who, @move)
 pub live rehearsal = @order.map(picked => @attempt.stairs.rehearse(picked))
 pub live clash = if @refusal is some(:shared_step(step)) { step } else { none }
 pub live can_give = @order is not none and @attempt.has_orders_left() and not @is_solved
-pub live hint = if @is_hint_open { @level.puzzle?.hint } else { none }
 
 pub live suggestion = if @level.puzzle is some(puzzle) {
   puzzle.next_order(@attempt.orders)

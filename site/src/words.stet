@@ -1,5 +1,6 @@
 // The sentences in which the page describes cards, people and refusals.
 import ./rules/crowd { Color, Place }
+import ./rules/level { Puzzle }
 import ./rules/order { Move, Order, Who }
 import ./rules/pattern { Pattern }
 import ./rules/run { Run }
@@ -79,6 +80,17 @@ pub fn formula(run: Run) -> Text {
 }
 
 pub data Notice { headline: Text, detail: Text }
+
+pub fn give_hint(puzzle: Puzzle, given: [Order]) -> Notice {
+  astray = puzzle.orders_astray(given)
+  aside = if astray > 0 {
+    " Undo {astray.with_noun("order", "orders")} if you'd like to be shown the way."
+  } else {
+    ""
+  }
+
+  Notice { headline: "Hint:", detail: puzzle.hint + aside }
+}
 
 pub fn explain_flaw(step: Int, stairs: Stairs, goal: Pattern) -> Notice {
   wish = if goal.wants(step) is some(color) { "wants {color.name}" } else { "should be empty" }

@@ -5,14 +5,8 @@ import ../rules/attempt { max_orders }
 import ../words { Notice }
 
 fn current_notice() -> Notice {
-  if game.hint is some(hint) {
-    aside = if game.suggestion is none {
-      " Start over if you'd like to be shown the way."
-    } else {
-      ""
-    }
-
-    return Notice { headline: "Hint:", detail: hint + aside }
+  if game.is_hint_open and game.level.puzzle is some(puzzle) {
+    return words.give_hint(puzzle, game.attempt.orders)
   }
 
   if game.refusal is some(refusal) and game.order is some(order) {
@@ -42,7 +36,7 @@ fn current_notice() -> Notice {
 
 pub view Status() {
   live notice = current_notice()
-  live tells_refusal = game.refusal is not none and game.hint is none
+  live tells_refusal = game.refusal is not none and not game.is_hint_open
 
   <div id="notice" class="notice" class.refused={@tells_refusal} class.solved={game.is_solved}>
     <p role="status"><strong>{@notice.headline}</strong> " {@notice.detail}"</p>

@@ -43,6 +43,18 @@ pub fn Puzzle.next_order(self, given: [Order]) -> Order? {
   @solution[given.size]
 }
 
+// The fewest orders to take back before the rest have kept to the solution.
+pub fn Puzzle.orders_astray(self, given: [Order]) -> Int {
+  claim 0 <= result <= given.size and given[..given.size - result].is_prefix_of(@solution)
+  claim every fewer in 0..result { not given[..given.size - fewer].is_prefix_of(@solution) }
+
+  for at, order in given {
+    if @solution.get(at) != order { return given.size - at }
+  }
+
+  0
+}
+
 pub fn Level.start(self) -> Stairs {
   queues =
     @waiting.map(color => Crowd { color, line: :queue(color), places: Run { first: 1, gap: 1 } })
