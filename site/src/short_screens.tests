@@ -48,15 +48,20 @@ test "a win plays in the same window as the button that goes on" {
 
 // The lamp is "Give the order", or after a win, the button that goes on.
 fn expect_play_in_sight(tab: BrowserTab, height: Int) {
-  expect_on_screen(tab, ["#scene", ".notice", ".lamp", ".desk"], height)
+  expect_on_screen(tab, ["#scene", ".notice", ".lamp", ".undo", ".desk"], height)
   expect tab.bounding_box(css("#scene")).height >= 220.0
   expect not tab.overflows_horizontally(css("html"))
-  if tab.is_disabled(css(".lamp")) { return }
+  undo = tab.bounding_box(css(".undo"))
+  expect not tab.bounding_boxes(css(".announcement > *, .choices > *")).any(it => overlap(it, undo))
+  for button in [".lamp", ".undo"] { expect_uncovered(tab, css(button)) }
+}
 
-  // Pointing fails where the button is covered or cut off, unless it scrolls, which moves the box.
-  lamp = tab.bounding_box(css(".lamp"))
-  for y in [2.0, lamp.height - 2.0] { tab.point_at(css(".lamp"), lamp.width / 2.0, y) }
-  expect tab.bounding_box(css(".lamp")) == lamp
+// Pointing fails where the button is covered or cut off, unless it scrolls, which moves the box.
+fn expect_uncovered(tab: BrowserTab, button: Str) {
+  if tab.is_disabled(button) { return }
+  box = tab.bounding_box(button)
+  for y in [2.0, box.height - 2.0] { tab.point_at(button, box.width / 2.0, y) }
+  expect tab.bounding_box(button) == box
 }
 
 // Plays a level by its hints, or else gives free play a long refusal and 15 orders.
@@ -87,7 +92,7 @@ fn play_in_sight(tab: BrowserTab, number: Int, height: Int) {
   expect_play_in_sight(tab, height)
 }
 
-test "every level is played with the stairs, the notice and the main button in sight" {
+test "every level is played with the stairs, the notice, Undo and the main button in sight" {
   set_time_limit(300s)
   (width, height) = named_windows[each(0..3)]
   tab = open_game()
@@ -95,7 +100,7 @@ test "every level is played with the stairs, the notice and the main button in s
   for number in 1..=levels.size { play_in_sight(tab, number, height) }
 }
 
-test "a larger window keeps the stairs, the notice and the main button in sight too" {
+test "a larger window keeps the stairs, the notice, Undo and the main button in sight too" {
   set_time_limit(120s)
   seed = each(0..9)
   var rng = random.new(seed)
@@ -104,6 +109,16 @@ test "a larger window keeps the stairs, the notice and the main button in sight 
   tab = open_game()
   tab.resize(width, height)
   for number in [1 + rng.below(12), 13] { play_in_sight(tab, number, height) }
+}
+
+test "the longest order fits between Undo and its button on a phone" {
+  (width, height) = named_windows[each(0..2)]
+  tab = open_game()
+  tab.resize(width, height)
+  choose_level(tab, 13)
+  pick(tab, "Every third", "Double, less 1")
+  expect_play_in_sight(tab, height)
+  expect tab.bounding_box(css(".sentence")).height <= tab.bounding_box(css(".announcement")).height
 }
 
 test "a phone on its side shows the flight up a solved staircase" {

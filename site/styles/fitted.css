@@ -1,5 +1,5 @@
 /* In any window that has room, the page is as high as the window and only the desk scrolls. So the
-   stairs, the notice and the main button are always in sight. A smaller window scrolls the page. */
+   stairs, the notice, Undo and the main button are always in sight. A smaller one scrolls the page. */
 @media (width >= 22.5rem) and (height >= 40rem), (width >= 50rem) and (height >= 24rem) {
   .game {
     position: relative; height: 100dvh;
@@ -10,14 +10,24 @@
   /* A long list of orders makes the desk scroll, and mustn't take the button with it. */
   .announcement, .choices { position: sticky; bottom: 0 }
   .applause { display: flex; flex-direction: column; align-items: center }
+  @media (width >= 78rem) and (height >= 36rem) {
+    .tools { position: sticky; bottom: 0; background: var(--night) }
+  }
 
-  /* Where the cards are above the desk's other panels, the main button has a bar below them all. */
+  /* Where the cards are above the desk's other panels, Undo and the main button have a bar below
+     them all. */
   @media (width < 78rem) or (height < 36rem) {
-    .game { --bar: 3.4rem }
+    .game { --bar: 3.4rem; --bar-margin: max(0.6rem, 50% - 20rem) }
     .desk { min-height: 0 }
     .announcement, .choices {
-      position: absolute; inset: 0; grid-area: bar; max-width: none; margin: 0; padding: 0 max(0.9rem, 50% - 20rem);
+      position: absolute; inset: 0; grid-area: bar; max-width: none; margin: 0;
+      padding: 0 var(--bar-margin) 0 calc(var(--bar-margin) + var(--undo-width, 5.4rem) + 0.5rem);
       border: 0; border-top: 1px solid var(--edge); border-radius: 0; background: var(--panel);
+    }
+    .choices { flex-wrap: nowrap; justify-content: end }
+    .undo {
+      position: absolute; inset: 0 auto 0 var(--bar-margin); grid-area: bar;
+      width: var(--undo-width, 5.4rem); height: 2.6rem; margin-block: auto; padding-inline: 0;
     }
   }
 
@@ -33,7 +43,10 @@
     .face small { font-size: 0.95rem }
     .name { font-size: 0.7rem }
     .announcement { gap: 0.5rem }
-    .announcement .lamp { padding-inline: 0.7rem }
+    .game { --undo-width: 3.2rem }
+    .game :is(.announcement, .choices) button { padding-inline: 0.6rem }
+    :is(.announcement, .undo) svg { display: none }
+    .choices { gap: 0.5rem }
     .sentence { font-size: 0.85rem }
     .applause { min-height: auto; gap: 0.35rem }
     .applause h2 { font-size: 1.2rem }

@@ -26,7 +26,7 @@ pub view Logbook() {
       </ol>
     }
     <div class="tools">
-      <button disabled={not game.can_undo} on.click={game.take_back()}>
+      <button class="undo" disabled={not game.can_undo} on.click={game.take_back()}>
         <Icon name={icons.undo_2}/>"Undo"
       </button>
       <button aria-label="Redo" disabled={not game.can_redo} on.click={game.give_again()}>
