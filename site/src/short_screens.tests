@@ -46,6 +46,21 @@ test "a win plays in the same window as the button that goes on" {
   expect_on_screen(tab, [".flag span", ".notice", ".applause .lamp"], height)
 }
 
+test "the trillion's flag covers none of the story on a laptop" {
+  set_time_limit(120s)
+  tab = open_game()
+  give(tab, "Blue", "Double")
+  give(tab, "Gold", "Double, less 1")
+  wait(2s)
+  expect tab.has_text(css(".flag"), "Step 1,000,000,000,000")
+  for width in [1248, 1366, 1920] {
+    for height in [576, 600, 650, 719, 720, 768, 800] {
+      tab.resize(width, height)
+      expect not overlap(tab.bounding_box(css(".flag span")), tab.bounding_box(css(".story")))
+    }
+  }
+}
+
 // The lamp is "Give the order", or after a win, the button that goes on.
 fn expect_play_in_sight(tab: BrowserTab, height: Int) {
   expect_on_screen(tab, ["#scene", ".notice", ".lamp", ".undo", ".desk"], height)

@@ -83,4 +83,11 @@
     .story { font-size: 0.9rem; line-height: 1.3 }
     .lift { top: 22% }
   }
+
+  /* There, a flag has one line and a short pole, so that it passes under the story. */
+  @media (width >= 78rem) and (36rem <= height < 48rem) {
+    .flag { height: 0.4rem }
+    .flag span { padding-block: 0.2rem }
+    .flag b { display: inline }
+  }
 }
