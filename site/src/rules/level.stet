@@ -69,8 +69,8 @@ pub spec fn Level.is_won_by(self, stairs: Stairs) -> Bool {
 }
 
 // Reads a tile such as "bg.", which has a letter for each color and a dot for an empty step.
-pub fn tile(letters: Str, spare: Int = 0) -> Pattern {
-  Pattern { spare, tile: letters.bytes.map(color_of_letter) }
+pub fn tile(letters: Str, lead_in: Str = "") -> Pattern {
+  Pattern { lead_in: lead_in.bytes.map(color_of_letter), tile: letters.bytes.map(color_of_letter) }
 }
 
 fn color_of_letter(letter: u8) -> Color? {

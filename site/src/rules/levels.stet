@@ -74,7 +74,7 @@ pub const levels: List<Level> = [
     whos: [:everyone, :wearing(:gold)],
     moves: [:multiply(2), :climb(3), :descend(1)],
     puzzle: Puzzle {
-      goal: tile("bg", spare: 3),
+      goal: tile("bg", lead_in: "..."),
       hint: "Seat everyone first. The whole staircase can shuffle up afterward.",
       solution: [
         tell(:everyone, :multiply(2)), tell(:everyone, :descend(1)),

@@ -5,27 +5,36 @@ import ./stairs { Stairs }
 
 part proofs/pattern
 
-// The first `spare` steps are to be empty, and from there on `tile` repeats. In the tile, none
+// The lowest steps are to be as `lead_in` has them, and from there on `tile` repeats. In both, none
 // stands for an empty step.
-pub data Pattern { spare: Int, tile: List<Color?> } where spare >= 0 and tile.size >= 1
+pub data Pattern { lead_in: List<Color?> = [], tile: List<Color?> } where tile.size >= 1
 
 pub fn Pattern.wants(self, step: Int) -> Color? {
+  require step >= 1
   claim result == @color_for(step)
 
-  if step <= @spare { return none }
-  @tile[(step - @spare - 1) % @tile.size]
+  if step <= @lead_in.size { return @lead_in[step - 1] }
+  @tile[(step - @lead_in.size - 1) % @tile.size]
 }
 
 pub spec fn Pattern.color_for(self, step: Int) -> Color? {
-  if step <= @spare { none } else { @tile[(step - @spare - 1) % @tile.size] }
+  if step < 1 { return none }
+  if step <= @lead_in.size {
+    @lead_in[step - 1]
+  } else {
+    @tile[(step - @lead_in.size - 1) % @tile.size]
+  }
 }
 
 // A crowd for each colored step of the tile. Each color's tickets count up from the foot.
 pub fn Pattern.crowds(self) -> List<Crowd> {
+  // A crowd is endless, so none could stand only in the lead-in.
+  require @lead_in.all(seat => seat is none)
+
   var crowds = List<Crowd>()
   for at, seat in @tile {
     color = seat else continue
-    places = Run { first: @spare + at + 1, gap: @tile.size }
+    places = Run { first: @lead_in.size + at + 1, gap: @tile.size }
     tickets = Run {
       first: @tile[..at].count(other => other == color) + 1,
       gap: @tile.count(other => other == color),
@@ -68,6 +77,7 @@ pub fn Pattern.first_flaw(self, stairs: Stairs) -> Int? {
 }
 
 pub fn Pattern.is_met_on(self, stairs: Stairs, step: Int) -> Bool {
+  require step >= 1
   claim result == @holds_on(stairs, step)
 
   stairs.guest_on(step).map(guest => guest.color) == @wants(step)
@@ -77,7 +87,7 @@ pub fn Pattern.is_met_on(self, stairs: Stairs, step: Int) -> Bool {
 data Cycle { start: Int, length: Int }
 
 spec fn Cycle.fits(self, pattern: Pattern, crowds: [Crowd]) -> Bool {
-  @start > pattern.spare
+  @start > pattern.lead_in.size
     and @length >= 1
     and @length % pattern.tile.size == 0
     and every crowd in crowds {
@@ -88,7 +98,7 @@ spec fn Cycle.fits(self, pattern: Pattern, crowds: [Crowd]) -> Bool {
 fn find_cycle(pattern: Pattern, crowds: [Crowd]) -> Cycle {
   claim result.fits(pattern, crowds)
 
-  var cycle = Cycle { start: pattern.spare + 1, length: pattern.tile.size }
+  var cycle = Cycle { start: pattern.lead_in.size + 1, length: pattern.tile.size }
   for crowd in crowds {
     length = common_multiple(cycle.length, crowd.places.gap)
     proof divisors_carry_over(cycle.length, length)
