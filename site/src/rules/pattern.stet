@@ -67,13 +67,31 @@ pub fn Pattern.first_flaw(self, stairs: Stairs) -> Int? {
     if step.n >= 1 and not @holds_on(stairs, step.n) { result is some(flaw) and flaw <= step.n }
   }
 
-  cycle = find_cycle(self, stairs.crowds)
+  // A crowd that has been sent billions of steps up would make the cycle as long. But it has no
+  // bearing on the steps below its first, and if that one is a flaw, nothing higher matters.
+  stray = @lowest_stray(stairs.crowds)
+  cycle = find_cycle(self, stairs.crowds, stray)
   for step in 1..cycle.start + cycle.length {
-    if not @is_met_on(stairs, step) { return step }
+    if step == stray or not @is_met_on(stairs, step) { return step }
   }
 
   proof one_cycle_is_enough(self, stairs, cycle)
-  none
+  stray
+}
+
+// The lowest step that a crowd begins on though the pattern doesn't want its color there.
+fn Pattern.lowest_stray(self, crowds: [Crowd]) -> Int? {
+  proved require every crowd in crowds { crowd.places.first >= 1 }
+  claim if result is some(step) {
+    step >= 1 and any color: Color {
+      has_color_on(crowds, color, step) and @color_for(step) != color
+    }
+  }
+
+  crowds
+    .filter(crowd => crowd.line == :stairs and @wants(crowd.places.first) != crowd.color)
+    .map(crowd => crowd.places.first)
+    .min()
 }
 
 pub fn Pattern.is_met_on(self, stairs: Stairs, step: Int) -> Bool {
@@ -83,26 +101,36 @@ pub fn Pattern.is_met_on(self, stairs: Stairs, step: Int) -> Bool {
   stairs.guest_on(step).map(guest => guest.color) == @wants(step)
 }
 
-// From step `start` on, the pattern and every crowd repeat themselves each `length` steps.
-data Cycle { start: Int, length: Int }
+// From step `start` on, the pattern and every crowd repeat themselves each `length` steps. If
+// there's a ceiling, that's only so below it.
+data Cycle { start: Int, length: Int, ceiling: Int? }
+
+spec fn Cycle.reaches(self, step: Int) -> Bool {
+  if @ceiling is some(ceiling) { step < ceiling } else { true }
+}
 
 spec fn Cycle.fits(self, pattern: Pattern, crowds: [Crowd]) -> Bool {
   @start > pattern.lead_in.size
     and @length >= 1
     and @length % pattern.tile.size == 0
     and every crowd in crowds {
-      crowd.places.first <= @start and @length % crowd.places.gap == 0
+      if @reaches(crowd.places.first) {
+        crowd.places.first <= @start and @length % crowd.places.gap == 0
+      }
     }
 }
 
-fn find_cycle(pattern: Pattern, crowds: [Crowd]) -> Cycle {
-  claim result.fits(pattern, crowds)
+fn find_cycle(pattern: Pattern, crowds: [Crowd], ceiling: Int?) -> Cycle {
+  claim result.fits(pattern, crowds) and result.ceiling == ceiling
 
-  var cycle = Cycle { start: pattern.lead_in.size + 1, length: pattern.tile.size }
-  for crowd in crowds {
+  var cycle = Cycle { start: pattern.lead_in.size + 1, length: pattern.tile.size, ceiling }
+  for at, crowd in crowds {
+    invariant cycle.fits(pattern, crowds[..at]) and cycle.ceiling == ceiling
+
+    if ceiling is some(step) and crowd.places.first >= step { continue }
     length = common_multiple(cycle.length, crowd.places.gap)
     proof divisors_carry_over(cycle.length, length)
-    cycle = Cycle { start: max(cycle.start, crowd.places.first), length }
+    cycle = Cycle { start: max(cycle.start, crowd.places.first), length, ceiling }
   }
 
   cycle

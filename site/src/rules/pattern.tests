@@ -44,3 +44,11 @@ test "a lead-in can want guests of its own" {
   expect pattern.first_flaw(stairs_of([(:gold, 4, 2), (:blue, 5, 2)])) == 2
   expect pattern.first_flaw(stairs_of([(:gold, 2, 2), (:blue, 3, 2)])) == 3
 }
+
+// Going a step at a time, these would take hours.
+test "a flaw that's trillions of steps up is found at once, unless there's a lower one" {
+  (sparse, far) = (Pattern { tile: [none, Color.blue] }, 5.pow(18))
+  expect sparse.first_flaw(stairs_of([(:blue, 2, 2), (:gold, far, far * 2)])) == far
+  expect sparse.first_flaw(stairs_of([(:blue, far, far * 2), (:blue, 2, 2)])) == far
+  expect sparse.first_flaw(stairs_of([(:blue, 2, 4), (:gold, far, far * 2)])) == 4
+}

@@ -15,7 +15,7 @@ spec fn holds_below(pattern: Pattern, stairs: Stairs, end: Int) -> Bool {
 
 // A step past the first cycle is just like the one that's a cycle below it.
 proof fn holds_by_descent(pattern: Pattern, stairs: Stairs, cycle: Cycle, step: Whole) {
-  require cycle.fits(pattern, stairs.crowds) and step.n >= 1
+  require cycle.fits(pattern, stairs.crowds) and step.n >= 1 and cycle.reaches(step.n)
   require holds_below(pattern, stairs, cycle.start + cycle.length)
   claim pattern.holds_on(stairs, step.n)
   decreases step.n
@@ -29,7 +29,7 @@ proof fn one_cycle_is_enough(pattern: Pattern, stairs: Stairs, cycle: Cycle) {
   require cycle.fits(pattern, stairs.crowds)
   require holds_below(pattern, stairs, cycle.start + cycle.length)
   claim every step: Whole {
-    if step.n >= 1 { pattern.holds_on(stairs, step.n) }
+    if step.n >= 1 and cycle.reaches(step.n) { pattern.holds_on(stairs, step.n) }
   } by {
     holds_by_descent(pattern, stairs, cycle, step)
   }
