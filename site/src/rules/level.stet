@@ -2,7 +2,7 @@
 import ./crowd { Color, Crowd }
 import ./order { Move, Order, Who }
 import ./pattern { Pattern }
-import ./run { Run, Whole }
+import ./run { Run }
 import ./stairs { Stairs }
 
 pub data Level {
@@ -63,9 +63,7 @@ pub fn Level.start(self) -> Stairs {
 
 // A win is for the entire staircase, and free play has none.
 pub spec fn Level.is_won_by(self, stairs: Stairs) -> Bool {
-  @puzzle is some(puzzle) and every step: Whole {
-    if step.n >= 1 { puzzle.goal.holds_on(stairs, step.n) }
-  }
+  @puzzle is some(puzzle) and puzzle.goal.holds_on_every_step(stairs)
 }
 
 // Reads a tile such as "bg.", which has a letter for each color and a dot for an empty step.

@@ -9,6 +9,9 @@ part proofs/pattern
 // stands for an empty step.
 pub data Pattern { lead_in: List<Color?> = [], tile: List<Color?> } where tile.size >= 1
 
+// How many steps the lead-in and one repeat take.
+pub fn Pattern.size(self) -> Int { @lead_in.size + @tile.size }
+
 pub fn Pattern.wants(self, step: Int) -> Color? {
   require step >= 1
   claim result == @color_for(step)
@@ -53,7 +56,13 @@ pub spec fn Pattern.holds_on(self, stairs: Stairs, step: Int) -> Bool {
   }
 }
 
-spec fn has_color_on(crowds: [Crowd], color: Color, step: Int) -> Bool {
+pub spec fn Pattern.holds_on_every_step(self, stairs: Stairs) -> Bool {
+  every step: Whole {
+    if step.n >= 1 { @holds_on(stairs, step.n) }
+  }
+}
+
+pub spec fn has_color_on(crowds: [Crowd], color: Color, step: Int) -> Bool {
   any crowd in crowds {
     crowd.color == color and crowd.line == :stairs and crowd.places.has(step)
   }
