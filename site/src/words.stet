@@ -56,6 +56,8 @@ pub fn move_symbol(move: Move) -> Text {
   }
 }
 
+pub fn order_label(order: Order) -> Text { "{who_label(order.who)} {move_symbol(order.move)}" }
+
 pub fn move_phrase(move: Move) -> Text {
   match move {
     :multiply(2) => "double your number"

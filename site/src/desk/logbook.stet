@@ -20,7 +20,7 @@ pub view Logbook() {
       <ol>
         for i, order in @orders key i {
           <li class="color-{if order.who is :wearing(color) { color.name } else { "none" }}">
-            "{words.who_label(order.who)} {words.move_symbol(order.move)}"
+            {words.order_label(order)}
           </li>
         }
       </ol>

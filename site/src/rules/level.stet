@@ -16,9 +16,12 @@ pub data Level {
   moves: List<Move>,
   // Free play has no puzzle.
   puzzle: Puzzle? = none,
+  // Whether a player made it, in which case there may be a shorter solution than theirs.
+  is_made: Bool = false,
 }
 
-// A test tries every shorter list of orders, to show that none does what the solution does.
+// For the numbered levels, a test tries every shorter list of orders, to show that none does what
+// the solution does.
 pub data Puzzle { goal: Pattern, hint: Text, solution: List<Order> }
 
 pub fn Puzzle.par(self) -> Int { @solution.size }

@@ -220,3 +220,4 @@ pub const levels: List<Level> = [
 ]
 
 pub const puzzle_count = levels.count(level => level.puzzle is not none)
+pub const free_play = levels[puzzle_count]

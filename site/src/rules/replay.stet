@@ -4,14 +4,17 @@ import ./level { Level }
 import ./order { Order }
 import ./stairs { are_sent, is_fair }
 
-// Whether a player at `before` could give the order, and be left at `after` without a win.
-spec fn plays_on(level: Level, before: Attempt, order: Order, after: Attempt) -> Bool {
+// Whether a player at `before` could give the order, and be left at `after`.
+spec fn leads_to(level: Level, before: Attempt, order: Order, after: Attempt) -> Bool {
   level.whos.has(order.who)
     and level.moves.has(order.move)
     and is_fair(none, before.stairs.crowds, order)
     and are_sent(before.stairs.crowds, order, after.stairs.crowds)
     and after.orders == before.orders + [order]
-    and not level.is_won_by(after.stairs)
+}
+
+spec fn plays_on(level: Level, before: Attempt, order: Order, after: Attempt) -> Bool {
+  leads_to(level, before, order, after) and not level.is_won_by(after.stairs)
 }
 
 // The attempt at the level's start, and after each of the orders. If they aren't an unfinished
@@ -35,9 +38,48 @@ pub fn replay(level: Level, orders: [Order]) -> List<Attempt> {
 fn play_on(level: Level, before: Attempt, order: Order) -> Attempt? {
   claim if result is some(after) { plays_on(level, before, order, after) }
 
+  attempt = try after_giving(level, before, order)
+  if level.puzzle is some(puzzle) and puzzle.goal.first_flaw(attempt.stairs) is none { return none }
+  attempt
+}
+
+fn after_giving(level: Level, before: Attempt, order: Order) -> Attempt? {
+  claim if result is some(after) { leads_to(level, before, order, after) }
+
   if not level.whos.has(order.who) or not level.moves.has(order.move) { return none }
   var attempt = before
   if attempt.give(order) is not none { return none }
-  if level.puzzle is some(puzzle) and puzzle.goal.first_flaw(attempt.stairs) is none { return none }
   attempt
+}
+
+// Whether a player can give the solution's orders from the start, and wins with the last of them.
+pub spec fn can_be_won_in_par(level: Level) -> Bool {
+  level.puzzle is some(puzzle) and any stages: List<Attempt> {
+    any end: Attempt { is_win(level, puzzle.solution, stages, end) }
+  }
+}
+
+// Each order is given at one of `stages`.
+spec fn is_win(level: Level, orders: [Order], stages: [Attempt], end: Attempt) -> Bool {
+  1 <= orders.size <= 15
+    and stages.size == orders.size
+    and stages[0].stairs == level.start()
+    and stages[0].orders.is_empty()
+    and (every i in 1..stages.size { plays_on(level, stages[i - 1], orders[i - 1], stages[i]) })
+    and leads_to(level, stages[stages.size - 1], orders[orders.size - 1], end)
+    and level.is_won_by(end.stairs)
+}
+
+pub fn is_solution_sound(level: Level) -> Bool {
+  claim if result { can_be_won_in_par(level) }
+
+  puzzle = level.puzzle else return false
+  par = puzzle.par()
+  if par < 1 or par > max_orders { return false }
+  stages = replay(level, puzzle.solution[..par - 1])
+  if stages.size != par { return false }
+  end = after_giving(level, stages[par - 1], puzzle.solution[par - 1]) else return false
+  if puzzle.goal.first_flaw(end.stairs) is not none { return false }
+  prove is_win(level, puzzle.solution, stages, end)
+  true
 }

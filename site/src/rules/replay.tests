@@ -1,4 +1,5 @@
 import random
+import ./level { Puzzle }
 import ./levels { levels, puzzle_count }
 import ./order { Move, Who }
 
@@ -41,4 +42,14 @@ test "one order that couldn't have been given spoils them all" {
 
   for orders in spoiled { expect replay(level, orders) == [Attempt(level.start())] }
   expect replay(level, List.filled(15, double)).size == 16
+}
+
+test "a solution is sound only if it wins with its last order" {
+  level = levels[each(0..puzzle_count)]
+  puzzle = level.puzzle else panic("the level has no puzzle")
+  expect is_solution_sound(level)
+  for size in [0, puzzle.par() - 1, puzzle.par() + 1] {
+    solution = (puzzle.solution + puzzle.solution)[..size]
+    expect not is_solution_sound(Level { ..level, puzzle: Puzzle { ..puzzle, solution } })
+  }
 }

@@ -1,0 +1,14 @@
+// A route is a list of free play's orders, and its code is what tells one made puzzle from another.
+import codec
+import ./levels { free_play }
+import ./order { Order }
+
+// Two digits for each order, which are its cards' places in free play, counting from 1. Links and
+// saved puzzles have these, so those places mustn't change.
+pub fn route_code(route: [Order]) -> Text { codec.hex(route.map(byte_of)) }
+
+fn byte_of(order: Order) -> u8 {
+  who = free_play.whos.find(order.who) else panic("free play has no such card")
+  move = free_play.moves.find(order.move) else panic("free play has no such card")
+  u8((who + 1) * 16 + move + 1)
+}
