@@ -10,9 +10,15 @@ import ./kept
 import ./keys
 import ./scene/lift { Lift }
 import ./scene/scene { Scene }
+import ./shelf
 
-// Only a win changes a score: save_score requires one, and the other two claim to write other keys.
-claim never uses Storage.set except [game.save_score, kept.save_orders, kept.save_last_level]
+// Only a win changes a score: save_score requires one, and the others claim to write other keys.
+claim never uses Storage.set except [
+  game.save_score,
+  kept.save_orders,
+  kept.save_last_level,
+  shelf.write,
+]
 
 view Page() {
   var listener = shortcuts.Listener()
@@ -28,7 +34,7 @@ view Page() {
     </div>
     <Status/>
     // Each level gets a new desk, which is scrolled to its top.
-    <div class="desk" key={game.level_index}>
+    <div class="desk" key={game.level.id}>
       <Chart/>
       if game.is_solved and game.level.puzzle is some(puzzle) {
         <Applause puzzle={puzzle}/>

@@ -3,22 +3,24 @@ import storage
 import extra/undo
 import ./kept
 import ./rules/attempt { Attempt }
-import ./rules/levels { levels }
+import ./rules/level { Level }
+import ./rules/levels { levels, puzzle_count }
 import ./rules/order { Move, Order, Who }
 import ./rules/scores { Scores }
 import ./rules/stairs { Refusal, Stairs }
 import ./scene/camera
 import ./scene/march
+import ./shelf
 
 live saved = storage.slot("endless-stairs-scores", Scores())
 pub live scores = @saved.value
 
 // A level as it opens, with its kept orders given and ready to be undone.
-data Opening { index: Int, attempt: Attempt, history: undo.History<Attempt> }
+data Opening { level: Level, attempt: Attempt, history: undo.History<Attempt> }
 
 var first_opening = choose_first_opening()
 
-pub var level_index = @first_opening.index
+pub var level = @first_opening.level
 pub var attempt = @first_opening.attempt
 pub var who: Who? = none
 pub var move: Move? = none
@@ -29,7 +31,10 @@ pub var refusal: Refusal? = none
 
 pub var is_hint_open = false
 
-pub live level = levels[@level_index]
+// Free play and made puzzles have no number.
+pub live level_number =
+  levels[..puzzle_count].find_where(it => it.id == @level.id).map(at => at + 1)
+
 pub live goal = @level.puzzle?.goal
 pub live flaw = if @goal is some(goal) { goal.first_flaw(@attempt.stairs) } else { none }
 pub live is_solved = @goal is not none and @flaw is none
@@ -51,29 +56,34 @@ fn order_of(picked_who: Who?, picked_move: Move?) -> Order? {
   Order { who: try picked_who, move: try picked_move }
 }
 
-fn opening_of(index: Int) -> Opening {
-  var stages = kept.stages(levels[index])
+fn opening_of(chosen: Level) -> Opening {
+  var stages = kept.stages(chosen)
   latest = stages.pop() else panic("a level has no start")
 
   // Undo reaches back past any number of fresh starts.
   var earlier = undo.History<Attempt>.new(max_steps: Size.largest())
   for stage in take stages { earlier.record(stage) }
 
-  Opening { index, attempt: latest, history: earlier }
+  Opening { level: chosen, attempt: latest, history: earlier }
+}
+
+fn level_with(kept_id: Text?) -> Level? {
+  id = try kept_id
+  levels.first_where(it => it.id == id) else shelf.find(id)?.made.level
 }
 
 fn choose_first_opening() -> Opening {
-  if kept.last_level() is some(index) {
-    opening = opening_of(index)
+  if level_with(kept.last_level()) is some(last) {
+    opening = opening_of(last)
     if not opening.attempt.orders.is_empty() { return opening }
   }
 
-  opening_of(@scores.first_unsolved(levels))
+  opening_of(levels[@scores.first_unsolved(levels)])
 }
 
-pub fn open_level(index: Int) {
-  opening = opening_of(index)
-  @level_index = index
+pub fn open_level(chosen: Level) {
+  opening = opening_of(chosen)
+  @level = opening.level
   @attempt = opening.attempt
   @history = opening.history
   kept.save_last_level(@level)
@@ -184,6 +194,7 @@ fn keep_attempt() {
 fn save_score() {
   proved require @level.is_won_by(@attempt.stairs)
 
+  if @level.is_made { return }
   (won, order_count) = (copy @level, @attempt.orders.size)
   @saved.change(it => it.record(won, order_count))
 }

@@ -3,27 +3,41 @@ import icons { Icon }
 import ./game
 import ./help { Help }
 import ./level_list { LevelList }
+import ./maker { Maker }
 import ./rules/levels { puzzle_count }
+import ./sheets
 
 pub view Heading() {
-  var is_choosing = false
-  var is_reading_help = false
-
   <header class="heading">
     <div class="masthead">
       <h1>"Room on the Endless Stairs"</h1>
-      <button on.click={@is_choosing = true}>
+      <button on.click={sheets.open(:levels)}>
         <Icon name={icons.layout_grid}/>
-        if game.goal is none { "Levels" } else { "Level {game.level_index + 1} of {puzzle_count}" }
+        if game.level_number is some(number) {
+          "Level {number} of {puzzle_count}"
+        } else {
+          "Levels"
+        }
       </button>
-      <button aria-label="How to play" on.click={@is_reading_help = true}>
+      <button aria-label="How to play" on.click={sheets.open(:help)}>
         <Icon name={icons.book_open}/>
         <span class="wide-only">"How to play"</span>
       </button>
     </div>
-    <h2 id="level-title" tabindex="-1">{game.level.title}</h2>
+    <div class="title-row">
+      <h2 id="level-title" tabindex="-1">{game.level.title}</h2>
+      if game.goal is none {
+        <button on.click={sheets.open(:maker)}>
+          <Icon name={icons.puzzle}/>"Make it a puzzle"
+        </button>
+      }
+    </div>
     <p class="story">{game.level.story}</p>
   </header>
-  if @is_choosing { <LevelList on.close={@is_choosing = false}/> }
-  if @is_reading_help { <Help on.close={@is_reading_help = false}/> }
+  match sheets.current {
+    some(:levels) => <LevelList on.close={sheets.close()}/>
+    some(:help) => <Help on.close={sheets.close()}/>
+    some(:maker) => <Maker on.close={sheets.close()}/>
+    none => {}
+  }
 }

@@ -1,4 +1,7 @@
 import test_tabs { BoundingBox, BrowserTab, css, open_blank_tab, role }
+import ./rules/levels { free_play }
+import ./rules/routes { route_of }
+import ./words
 
 // Without motion, every movement ends at once.
 pub fn open_game(has_motion: Bool = false) -> BrowserTab {
@@ -53,3 +56,36 @@ pub fn look_at(tab: BrowserTab, step: Str) {
   tab.type("Step to look at", step)
   tab.click("Go to that step")
 }
+
+// Gives orders that are written as the list of orders shows them, as in "Everyone ×3, Gold −1".
+pub fn give_all(tab: BrowserTab, labels: Str) {
+  for order in route_of(labels) {
+    give(tab, words.who_label(order.who), words.move_label(order.move))
+  }
+}
+
+// Opens free play, and gives it just these orders. Its keys are much quicker than its cards.
+pub fn play_freely(tab: BrowserTab, labels: Str) {
+  choose_level(tab, 13)
+  if not orders(tab).is_empty() { tab.click("Start over") }
+  for order in route_of(labels) {
+    who = free_play.whos.find(order.who) else panic("free play has no such card")
+    move = free_play.moves.find(order.move) else panic("free play has no such card")
+    for key in ["{who + 1}", "{Char("qwertyuio"[move])}", "g"] { tab.press(key) }
+  }
+}
+
+pub fn name_puzzle(tab: BrowserTab, name: Str) {
+  tab.click("Make it a puzzle")
+  tab.type("Name", name)
+  tab.click("Make it")
+}
+
+pub fn make_puzzle(tab: BrowserTab, name: Str, labels: Str) {
+  play_freely(tab, labels)
+  name_puzzle(tab, name)
+}
+
+pub fn cards(tab: BrowserTab) -> List<Text> { tab.texts(css(".order-card .name")) }
+
+pub fn tally(tab: BrowserTab) -> Text { tab.texts(css(".tally"))[0] }

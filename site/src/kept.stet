@@ -4,7 +4,6 @@
 import json { Json }
 import ./rules/attempt { Attempt }
 import ./rules/level { Level }
-import ./rules/levels { levels }
 import ./rules/order { Order }
 import ./rules/replay { replay }
 
@@ -30,11 +29,8 @@ pub fn save_orders(level: Level, orders: [Order]) {
   _ = Storage.set(:local, orders_prefix + level.id, text)
 }
 
-// The index of the level that was last open.
-pub fn last_level() -> Int? {
-  id = try Storage.get(:local, last_level_key)
-  levels.find_where(level => level.id == id)
-}
+// The id of the level that was last open.
+pub fn last_level() -> Text? { Storage.get(:local, last_level_key) }
 
 pub fn save_last_level(level: Level) {
   claim before Storage.set(_, key, _) { key != "endless-stairs-scores" }

@@ -19,9 +19,9 @@ pub view LevelList(on.close) {
       for index, level in levels {
         <button
           class="plain level"
-          aria-current={index == game.level_index}
+          aria-current={level.id == game.level.id}
           on.click={
-            if index != game.level_index { game.open_level(index) }
+            if level.id != game.level.id { game.open_level(level) }
             on.close()
           }
         >

@@ -4,6 +4,8 @@ dialog.sheet::backdrop { background: #0a0920b8 }
 .sheet header { display: flex; flex-direction: row; align-items: center; gap: 1rem; margin: 0 0 1rem }
 .sheet h2 { font: 1.75rem var(--font-heading) }
 .game .sheet h2 { margin-right: auto }
+dialog.brief { width: min(26rem, 100vw - 1.5rem) }
+.brief form [role=alert] { color: var(--alarm) }
 .earned-stars { color: var(--lamp) }
 
 .levels { display: grid; grid-template-columns: repeat(auto-fill, minmax(10.5rem, 1fr)); gap: 0.6rem }

@@ -11,5 +11,6 @@ html, body { background: var(--night); color: var(--paper) }
 .story { max-width: 26rem; font-size: 1rem; line-height: 1.4; color: #ddd8f7 }
 .masthead { display: flex; flex-wrap: wrap; align-items: center; gap: 0 0.5rem }
 .game .masthead h1 { margin-right: 0.5rem }
-.masthead button { min-height: 1.8rem; padding: 0 0.6rem; font-size: 0.8rem; pointer-events: auto }
+.title-row { display: flex; align-items: center; gap: 0.75rem }
+.heading button { flex: none; min-height: 1.8rem; padding: 0 0.6rem; font-size: 0.8rem; pointer-events: auto }
 .heading h2:focus { outline: none }

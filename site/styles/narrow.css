@@ -13,6 +13,7 @@
   .masthead { flex-wrap: nowrap; gap: 0.35rem }
   .game .masthead h1 { margin-right: auto; font-size: 0.62rem; line-height: 1.2; letter-spacing: 0.08em }
   .game .heading h2 { font-size: 1.6rem; margin-block: 0.1rem }
+  .title-row { justify-content: space-between; gap: 0.5rem }
   .story { max-width: none; font-size: 0.9rem }
   .scene { position: relative; height: clamp(15rem, 68vw, 24rem) }
 

@@ -2,13 +2,15 @@
 import icons { Icon }
 import ../game
 import ../rules/level { Puzzle }
-import ../rules/levels { puzzle_count }
+import ../rules/levels { levels, puzzle_count }
+import ../sheets
 
 pub view Applause(puzzle: Puzzle) {
   live count = game.attempt.orders.size
 
   fn go_on() {
-    game.open_level(game.level_index + 1)
+    number = game.level_number else return sheets.open(:levels)
+    game.open_level(levels[number])
     Window.focus("level-title")
   }
 
@@ -25,7 +27,11 @@ pub view Applause(puzzle: Puzzle) {
     <div class="choices">
       <button on.click={game.start_over()}>"Play it again"</button>
       <button class="lamp" autofocus on.click={go_on()}>
-        if game.level_index + 1 < puzzle_count { "Next level" } else { "On to free play" }
+        match game.level_number {
+          some(number) if number < puzzle_count => "Next level"
+          some(_) => "On to free play"
+          none => "All levels"
+        }
         <Icon name={icons.arrow_right}/>
       </button>
     </div>

@@ -14,7 +14,11 @@ pub view Hand() {
     if game.order is none { Window.focus_match(".order-card input", 0) }
   }
 
-  <form class="hand" class.large={game.level.moves.size > 4} on.submit={give()}>
+  <form
+    class="hand"
+    class.large={max(game.level.whos.size, game.level.moves.size) > 4}
+    on.submit={give()}
+  >
     <div class="suits">
       <fieldset>
         <legend>"Who?"</legend>

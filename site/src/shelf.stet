@@ -1,0 +1,80 @@
+// The made puzzles that this browser has. Each is saved under a key of its own, so that neither
+// damage nor another tab's save can reach a second one.
+import json { Json }
+import storage
+import ./rules/made { MadePuzzle, remake }
+import ./rules/order { Order }
+
+const puzzle_prefix = "endless-stairs-puzzle-"
+
+// A newer puzzle has a higher number.
+pub data Entry { made: MadePuzzle, number: Int }
+
+// The goal and the cards aren't saved, so they can't disagree with the route.
+data SavedPuzzle { name: Text, route: List<Order>, number: Int }
+SavedPuzzle is Json { is_saved = true }
+
+var saved = read_all()
+
+// These are listed until the page is reloaded.
+var unsaved = Map<Text, Entry>()
+
+live other_tabs = storage.watch(puzzle_prefix, on.outside_change: refresh())
+
+pub live newest_first = (@saved.values() + @unsaved.values())
+  .sorted_by(entry => (entry.number, entry.made.level.id[..]))
+  .reversed()
+
+pub fn find(id: Str) -> Entry? { @saved.get(id) else @unsaved.get(id) }
+
+// Returns the puzzle as it's listed, which keeps the name that it first had.
+pub fn add(made: MadePuzzle) -> MadePuzzle {
+  refresh()
+  if find(made.level.id) is some(entry) { return entry.made }
+
+  // Only a number that was written by hand can be too high to add to, and then the two tie.
+  newest = @newest_first.first()?.number else 0
+  put(Entry { made, number: newest.checked_add(1) else newest })
+  made
+}
+
+fn put(entry: Entry) {
+  id = entry.made.level.id
+  puzzle = SavedPuzzle {
+    name: entry.made.level.title,
+    route: entry.made.route(),
+    number: entry.number,
+  }
+
+  if write(id, json.encode(puzzle)) {
+    @saved[id] = entry
+    _ = @unsaved.swap_remove(id)
+  } else if not @saved.has(id) {
+    @unsaved[id] = entry
+  }
+}
+
+pub fn write(id: Str, text: Str?) -> Bool {
+  claim before Storage.set(_, key, _) { key == puzzle_prefix + id }
+  claim before Storage.set(_, key, _) {
+    key != "endless-stairs-scores" and not key.starts_with("endless-stairs-orders-")
+  }
+
+  Storage.set(:local, puzzle_prefix + id, text)
+}
+
+fn refresh() {
+  @saved = read_all()
+  @unsaved.retain((id, _) => not @saved.has(id))
+}
+
+fn read_all() -> Map<Text, Entry> {
+  entries = Storage.keys(:local).filter_map(key => read(try key.strip_prefix(puzzle_prefix)))
+  Map.of(entries, entry => (entry.made.level.id, entry))
+}
+
+fn read(id: Str) -> Entry? {
+  puzzle = try json.try_decode<SavedPuzzle>(try Storage.get(:local, puzzle_prefix + id))
+  made = try remake(puzzle.name, puzzle.route)
+  if made.level.id == id { Entry { made, number: puzzle.number } } else { none }
+}
