@@ -81,12 +81,26 @@ pub fn formula(run: Run) -> Text {
   "{term} {if rest < 0 { "−" } else { "+" }} {rest.abs()}"
 }
 
+pub fn tell_repeat(goal: Pattern) -> Text {
+  period = if goal.tile.size == 1 { "step" } else { "{goal.tile.size} steps" }
+  "Repeats every {period} from step {goal.lead_in.size + 1}."
+}
+
+// Only a numbered level's par is known to be the fewest.
+pub fn compare_with_par(order_count: Int, par: Int, is_made: Bool) -> Text {
+  if order_count > par { return "It can be done in {par}." }
+  if not is_made { return "These cards can't do it in fewer." }
+  "You {if order_count < par { "beat" } else { "matched" }} the maker's {par}."
+}
+
 pub data Notice { headline: Text, detail: Text }
 
-pub fn give_hint(puzzle: Puzzle, given: [Order]) -> Notice {
+pub fn give_hint(puzzle: Puzzle, given: [Order], is_made: Bool) -> Notice {
   astray = puzzle.orders_astray(given)
   aside = if astray > 0 {
     " Undo {astray.with_noun("order", "orders")} if you'd like to be shown the way."
+  } else if is_made and puzzle.next_order(given) is some(order) {
+    " It goes on with {order_label(order)}."
   } else {
     ""
   }

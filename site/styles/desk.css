@@ -22,6 +22,7 @@
 .chart { grid-area: chart; display: flex; flex-direction: column; gap: 3px }
 .strip { display: grid; grid-template-columns: 2.2rem repeat(12, minmax(0, 1fr)) 0.8rem; gap: 2px; align-items: center; font-size: 0.8rem }
 .ruler { font-size: 0.68rem; color: var(--faint) }
+.strip + .ruler, .game .repeats { margin-top: 0.3rem }
 .ruler span + span { text-align: center }
 .seat { width: 100%; height: auto; border-radius: 4px; background: var(--crowd) }
 .seat.color-none { background: none; box-shadow: inset 0 0 0 1px #5b5590 }

@@ -4,6 +4,7 @@ import ../game
 import ../rules/level { Puzzle }
 import ../rules/levels { levels, puzzle_count }
 import ../sheets
+import ../words
 
 pub view Applause(puzzle: Puzzle) {
   live count = game.attempt.orders.size
@@ -16,14 +17,8 @@ pub view Applause(puzzle: Puzzle) {
 
   <section class="applause">
     <Stars count={puzzle.stars(@count)}/>
-    <h2>"Infinitely many guests, seated in {@count} orders"</h2>
-    <p>
-      if @count <= puzzle.par() {
-        "These cards can't do it in fewer."
-      } else {
-        "It can be done in {puzzle.par()}."
-      }
-    </p>
+    <h2>"Infinitely many guests, seated in {@count.with_noun("order", "orders")}"</h2>
+    <p>{words.compare_with_par(@count, puzzle.par(), game.level.is_made)}</p>
     <div class="choices">
       <button on.click={game.start_over()}>"Play it again"</button>
       <button class="lamp" autofocus on.click={go_on()}>

@@ -7,20 +7,18 @@ import ../words
 const strip_length = 12
 
 pub view Chart() {
-  live stairs = game.attempt.stairs
-  live steps = List.filled_by(strip_length, i => i + 1)
-  live crowds = @stairs.crowds.sorted_by(crowd => (Int(crowd.color), crowd.places.first))
+  live row_count = (game.goal?.size() else 1).ceil_div(strip_length)
+  live crowds =
+    game.attempt.stairs.crowds.sorted_by(crowd => (Int(crowd.color), crowd.places.first))
 
   <section class="chart" aria-labelledby="chart-title">
     <h3 id="chart-title">"Seating plan"</h3>
-    <div class="strip ruler" aria-hidden="true">
-      <span>"Step"</span>
-      for step in @steps { <span>"{step}"</span> }
-    </div>
-    if game.goal is some(goal) {
-      <Strip label="Goal" seats={@steps.map(step => goal.wants(step))}/>
+    for row in 0..@row_count {
+      <Row first={row * strip_length + 1} is_last={row + 1 == @row_count}/>
     }
-    <Strip label="Now" seats={@steps.map(step => @stairs.guest_on(step)?.color)}/>
+    if game.level.is_made and game.goal is some(goal) {
+      <p class="aside repeats">{words.tell_repeat(goal)}</p>
+    }
     <ul class="crowds" aria-label="The crowds" tabindex="0">
       for i, crowd in @crowds key i {
         <li class="color-{crowd.color.name}">
@@ -37,13 +35,37 @@ pub view Chart() {
   </section>
 }
 
-view Strip(label: Str, seats: List<Color?>) {
+view Row(first: Int, is_last: Bool) {
+  live steps = List.filled_by(strip_length, i => first + i)
+  live seated = @steps.map(step => game.attempt.stairs.guest_on(step)?.color)
+
+  <div class="strip ruler" aria-hidden="true">
+    <span>"Step"</span>
+    for step in @steps { <span>"{step}"</span> }
+  </div>
+  if game.goal is some(goal) {
+    <Strip
+      label="Goal"
+      first={first}
+      seats={@steps.map(step => goal.wants(step))}
+      is_last={is_last}
+    />
+  }
+  <Strip label="Now" first={first} seats={@seated} is_last={is_last}/>
+}
+
+view Strip(label: Str, first: Int, seats: List<Color?>, is_last: Bool) {
+  live heading = if first == 1 { "{label}" } else { "{label} from step {first}" }
   live names = seats.map(seat => seat?.name else "empty").join(", ")
 
-  <div class="strip" role="img" aria-label="{label}: {@names}, and so on">
+  <div
+    class="strip"
+    role="img"
+    aria-label="{@heading}: {@names}{if is_last { ", and so on" } else { "" }}"
+  >
     <span>{label}</span>
     for i, seat in seats key i { <Seat color={seat}/> }
-    <span>"…"</span>
+    if is_last { <span>"…"</span> }
   </div>
 }
 

@@ -6,7 +6,7 @@ import ../words { Notice }
 
 fn current_notice() -> Notice {
   if game.is_hint_open and game.level.puzzle is some(puzzle) {
-    return words.give_hint(puzzle, game.attempt.orders)
+    return words.give_hint(puzzle, game.attempt.orders, game.level.is_made)
   }
 
   if game.refusal is some(refusal) and game.order is some(order) {
