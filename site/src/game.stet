@@ -194,9 +194,12 @@ fn keep_attempt() {
 fn save_score() {
   proved require @level.is_won_by(@attempt.stairs)
 
-  if @level.is_made { return }
   (won, order_count) = (copy @level, @attempt.orders.size)
-  @saved.change(it => it.record(won, order_count))
+  if won.is_made {
+    shelf.record_win(won.id, order_count)
+  } else {
+    @saved.change(it => it.record(won, order_count))
+  }
 }
 
 fn put_cards_back() {

@@ -40,7 +40,7 @@ pub fn stands_on(tab: BrowserTab, guest: Str, step: Int) -> Bool {
 }
 
 pub fn choose_level(tab: BrowserTab, number: Int) {
-  tab.click(css(".masthead button:first-of-type"))
+  open_list(tab)
   tab.click(css(".level:nth-child({number})"))
 }
 
@@ -89,3 +89,23 @@ pub fn make_puzzle(tab: BrowserTab, name: Str, labels: Str) {
 pub fn cards(tab: BrowserTab) -> List<Text> { tab.texts(css(".order-card .name")) }
 
 pub fn tally(tab: BrowserTab) -> Text { tab.texts(css(".tally"))[0] }
+
+pub fn open_list(tab: BrowserTab) { tab.click(css(".masthead button:first-of-type")) }
+
+// Each made puzzle's name, best and par.
+pub fn listed(tab: BrowserTab) -> List<Text> {
+  open_list(tab)
+  texts = tab.texts(css(".made"))
+  tab.click("Close")
+  texts
+}
+
+pub fn choose_puzzle(tab: BrowserTab, name: Str) {
+  open_list(tab)
+  tab.click(css(".made", showing: name))
+}
+
+// Everything that lasts from one visit to the next.
+pub fn all_stored(tab: BrowserTab) -> List<(Text, Text?)> {
+  tab.stored_keys(:local).map(key => (key, tab.stored(:local, key)))
+}

@@ -3,11 +3,18 @@ import widgets/dialog { Dialog }
 import ./desk/applause { Stars }
 import ./desk/chart { Seat }
 import ./game
+import ./made_list { MadeList }
 import ./rules/level { Level }
 import ./rules/levels { levels, puzzle_count }
+import ./rules/pattern { Pattern }
 
 pub view LevelList(on.close) {
   live earned = levels.sum(level => game.scores.stars(level))
+
+  fn choose(level: Level) {
+    if level.id != game.level.id { game.open_level(level) }
+    on.close()
+  }
 
   <Dialog class="sheet" aria-label="Levels" on.close={on.close()}>
     <header>
@@ -20,31 +27,38 @@ pub view LevelList(on.close) {
         <button
           class="plain level"
           aria-current={level.id == game.level.id}
-          on.click={
-            if level.id != game.level.id { game.open_level(level) }
-            on.close()
-          }
+          on.click={choose(level)}
         >
           <Summary number={index + 1} level={level}/>
         </button>
       }
     </div>
+    <MadeList on.choose={choose(value)}/>
   </Dialog>
 }
 
 view Summary(number: Int, level: Level) {
   if level.puzzle is some(puzzle) {
     <b>"{number}. {level.title} "</b>
-    <span class="sample">
-      for step in 1..=10 { <Seat color={puzzle.goal.wants(step)}/> }
-    </span>
-    <span class="score">
-      <Stars count={game.scores.stars(level)}/>
-      if game.scores.best_for(level) is some(best) { "best {best} · " }
-      "par {puzzle.par()}"
-    </span>
+    <Sample goal={puzzle.goal}/>
+    <Score stars={game.scores.stars(level)} best={game.scores.best_for(level)} par={puzzle.par()}/>
   } else {
     <b>{level.title}</b>
     <span class="score">" All the cards, and no goal"</span>
   }
+}
+
+// Ten steps, or as many as the lead-in and one repeat take.
+pub view Sample(goal: Pattern) {
+  <span class="sample">
+    for step in 1..=max(10, goal.size()) { <Seat color={goal.wants(step)}/> }
+  </span>
+}
+
+pub view Score(stars: Int, best: Int?, par: Int) {
+  <span class="score">
+    <Stars count={stars}/>
+    if best is some(count) { "best {count} · " }
+    "par {par}"
+  </span>
 }

@@ -1,7 +1,7 @@
 import test_tabs { BrowserTab, css, role, wait }
 import ./helpers {
-  cards, choose_level, flag, give_all, make_puzzle, name_puzzle, open_game, orders, play_freely,
-  status, tally, title,
+  cards, choose_level, flag, give_all, listed, make_puzzle, name_puzzle, open_game, orders,
+  play_freely, status, tally, title,
 }
 
 with test_tabs
@@ -49,6 +49,7 @@ test "the same route is the same puzzle, with its first name and its attempt" {
   for _ in 0..2 { tab.click("Undo") }
   name_puzzle(tab, "Second")
   expect title(tab) == "First" and orders(tab) == ["Everyone ×3"]
+  expect listed(tab) == ["First par 4"]
 }
 
 test "a seating that's the start, or is too long, makes nothing" {

@@ -2,16 +2,14 @@
 // damage nor another tab's save can reach a second one.
 import json { Json }
 import storage
+import ./rules/entry { Best, Entry }
 import ./rules/made { MadePuzzle, remake }
 import ./rules/order { Order }
 
 const puzzle_prefix = "endless-stairs-puzzle-"
 
-// A newer puzzle has a higher number.
-pub data Entry { made: MadePuzzle, number: Int }
-
 // The goal and the cards aren't saved, so they can't disagree with the route.
-data SavedPuzzle { name: Text, route: List<Order>, number: Int }
+data SavedPuzzle { name: Text, route: List<Order>, number: Int, best: Int? = none }
 SavedPuzzle is Json { is_saved = true }
 
 var saved = read_all()
@@ -21,9 +19,8 @@ var unsaved = Map<Text, Entry>()
 
 live other_tabs = storage.watch(puzzle_prefix, on.outside_change: refresh())
 
-pub live newest_first = (@saved.values() + @unsaved.values())
-  .sorted_by(entry => (entry.number, entry.made.level.id[..]))
-  .reversed()
+pub live newest_first =
+  (@saved.values() + @unsaved.values()).sorted_by(entry => (entry.number, entry.id())).reversed()
 
 pub fn find(id: Str) -> Entry? { @saved.get(id) else @unsaved.get(id) }
 
@@ -38,12 +35,21 @@ pub fn add(made: MadePuzzle) -> MadePuzzle {
   made
 }
 
+// A win doesn't bring back a puzzle that another tab has removed.
+pub fn record_win(id: Str, order_count: Best) {
+  refresh()
+  var entry = find(id) else return
+  entry.record(order_count)
+  put(entry)
+}
+
 fn put(entry: Entry) {
-  id = entry.made.level.id
+  id = entry.id()
   puzzle = SavedPuzzle {
     name: entry.made.level.title,
     route: entry.made.route(),
     number: entry.number,
+    best: entry.best,
   }
 
   if write(id, json.encode(puzzle)) {
@@ -70,11 +76,16 @@ fn refresh() {
 
 fn read_all() -> Map<Text, Entry> {
   entries = Storage.keys(:local).filter_map(key => read(try key.strip_prefix(puzzle_prefix)))
-  Map.of(entries, entry => (entry.made.level.id, entry))
+  Map.of(entries, entry => (Text(entry.id()), entry))
 }
 
 fn read(id: Str) -> Entry? {
   puzzle = try json.try_decode<SavedPuzzle>(try Storage.get(:local, puzzle_prefix + id))
   made = try remake(puzzle.name, puzzle.route)
-  if made.level.id == id { Entry { made, number: puzzle.number } } else { none }
+  if made.level.id != id { return none }
+  Entry {
+    made,
+    number: puzzle.number,
+    best: if puzzle.best is some(count) { Best.of(count) } else { none },
+  }
 }

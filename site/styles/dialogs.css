@@ -8,14 +8,19 @@ dialog.brief { width: min(26rem, 100vw - 1.5rem) }
 .brief form [role=alert] { color: var(--alarm) }
 .earned-stars { color: var(--lamp) }
 
-.levels { display: grid; grid-template-columns: repeat(auto-fill, minmax(10.5rem, 1fr)); gap: 0.6rem }
-.levels .level {
+.levels, .made-puzzles { display: grid; grid-template-columns: repeat(auto-fill, minmax(10.5rem, 1fr)); gap: 0.6rem }
+.levels .level, .made-puzzles .made {
   display: grid; grid-template-columns: minmax(0, 1fr); gap: 0.5rem; padding: 0.7rem 0.8rem; text-align: left;
   border: 1px solid var(--edge); border-radius: 0.6rem; background: var(--night);
 }
-.levels .level:hover { border-color: var(--faint) }
-.levels .level[aria-current=true] { border-color: var(--lamp) }
+.sheet :is(.level, .made):hover { border-color: var(--faint) }
+.sheet :is(.level, .made)[aria-current=true] { border-color: var(--lamp) }
 .levels .level:last-child { grid-column: 1 / -1 }
+.game .sheet h3 { margin-block: 1.25rem 0.6rem; font: 1.3rem var(--font-heading); outline: none }
+.made-puzzles { margin: 0; padding: 0; list-style: none }
+.made-puzzles li { display: grid; grid-template: 1fr / minmax(0, 1fr); gap: 0.3rem; margin: 0 }
+.made-puzzles .made { grid-template-rows: auto 1fr auto; align-items: start; white-space: normal }
+.made b { overflow: hidden; overflow-wrap: anywhere }
 .sample { display: grid; grid-template-columns: repeat(10, minmax(0, 1fr)); gap: 2px }
 .sample .seat { width: 100%; height: auto }
 .score { display: flex; align-items: center; justify-content: space-between; font-size: 0.8rem; color: var(--faint) }

@@ -61,9 +61,9 @@ pub fn remake(name: Str, route: [Order]) -> MadePuzzle? {
   if made.route() == route { made } else { none }
 }
 
-pub fn MadePuzzle.route(self) -> List<Order> {
-  @level.puzzle?.solution else panic("a made puzzle has no goal")
-}
+pub fn MadePuzzle.puzzle(self) -> Puzzle { @level.puzzle else panic("a made puzzle has no goal") }
+
+pub fn MadePuzzle.route(self) -> List<Order> { @puzzle().solution }
 
 fn level_of(name: Str, goal: Pattern, route: [Order]) -> Level {
   Level {

@@ -1,0 +1,31 @@
+// The made puzzles, in the list of levels.
+import ./game
+import ./level_list { Sample, Score }
+import ./rules/entry { Entry }
+import ./rules/level { Level }
+import ./shelf
+
+pub view MadeList(on.choose: Level) {
+  <h3 id="made-title" tabindex="-1">"Made puzzles"</h3>
+  if shelf.newest_first.is_empty() {
+    <p class="aside">"None yet. Make one in free play, or open a friend's link."</p>
+  } else {
+    <ul class="made-puzzles" aria-labelledby="made-title">
+      for entry in shelf.newest_first key entry.id() {
+        <Listing entry={entry} on.choose={on.choose(entry.made.level)}/>
+      }
+    </ul>
+  }
+}
+
+view Listing(entry: Entry, on.choose) {
+  live puzzle = entry.made.puzzle()
+
+  <li>
+    <button class="plain made" aria-current={entry.id() == game.level.id} on.click={on.choose()}>
+      <b>"{entry.made.level.title} "</b>
+      <Sample goal={@puzzle.goal}/>
+      <Score stars={entry.stars()} best={entry.best} par={@puzzle.par()}/>
+    </button>
+  </li>
+}
