@@ -1,3 +1,4 @@
+import widgets/dialog
 import widgets/shortcuts
 import ./desk/applause { Applause }
 import ./desk/chart { Chart }
@@ -19,6 +20,9 @@ claim never uses Storage.set except [
   kept.save_last_level,
   shelf.write,
 ]
+
+// A made puzzle is only removed once the player has said so.
+claim before shelf.remove(_) { dialog.confirm returned true }
 
 view Page() {
   var listener = shortcuts.Listener()
@@ -43,5 +47,6 @@ view Page() {
       }
       <Logbook/>
     </div>
+    <dialog.ConfirmDialog/>
   </main>
 }

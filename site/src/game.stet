@@ -4,7 +4,7 @@ import extra/undo
 import ./kept
 import ./rules/attempt { Attempt }
 import ./rules/level { Level }
-import ./rules/levels { levels, puzzle_count }
+import ./rules/levels { free_play, levels, puzzle_count }
 import ./rules/order { Move, Order, Who }
 import ./rules/scores { Scores }
 import ./rules/stairs { Refusal, Stairs }
@@ -90,6 +90,15 @@ pub fn open_level(chosen: Level) {
   put_cards_back()
   march.halt()
   camera.reset()
+}
+
+pub fn remove_puzzle(removed: Level) {
+  claim before shelf.remove(id) { id == removed.id }
+  claim before kept.save_orders(kept_level, _) { kept_level == removed }
+
+  shelf.remove(removed.id)
+  kept.save_orders(removed, [])
+  if removed.id == @level.id { open_level(free_play) }
 }
 
 pub fn pick_who(card: Who) {
@@ -186,6 +195,9 @@ fn keep_attempt() {
         orders == @attempt.orders
       }
   }
+
+  // A puzzle that another tab has removed can be played on, but stays forgotten.
+  if @level.is_made and not shelf.has(@level.id) { return }
 
   kept.save_orders(@level, if @is_solved { [] } else { @attempt.orders })
   kept.save_last_level(@level)

@@ -1,4 +1,4 @@
-import test_tabs { BoundingBox, BrowserTab, css, open_blank_tab, role }
+import test_tabs { BoundingBox, BrowserTab, css, in_row, open_blank_tab, role }
 import ./rules/levels { free_play }
 import ./rules/routes { route_of }
 import ./words
@@ -108,4 +108,11 @@ pub fn choose_puzzle(tab: BrowserTab, name: Str) {
 // Everything that lasts from one visit to the next.
 pub fn all_stored(tab: BrowserTab) -> List<(Text, Text?)> {
   tab.stored_keys(:local).map(key => (key, tab.stored(:local, key)))
+}
+
+pub fn remove_puzzle(tab: BrowserTab, name: Str) {
+  open_list(tab)
+  tab.click(in_row(name, "Remove"))
+  tab.click(css(".confirm .danger"))
+  tab.click("Close")
 }

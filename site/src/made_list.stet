@@ -1,9 +1,24 @@
 // The made puzzles, in the list of levels.
+import widgets/dialog
 import ./game
 import ./level_list { Sample, Score }
 import ./rules/entry { Entry }
 import ./rules/level { Level }
 import ./shelf
+
+action ask_to_remove(level: Level) {
+  skip if running
+
+  is_sure = await dialog.confirm(
+    "Remove “{level.title}”?",
+    detail: "Its best and its unfinished attempt go with it.",
+    accept: "Remove",
+    is_destructive: true,
+  )
+  if not is_sure { return }
+  game.remove_puzzle(level)
+  Window.focus("made-title")
+}
 
 pub view MadeList(on.choose: Level) {
   <h3 id="made-title" tabindex="-1">"Made puzzles"</h3>
@@ -27,5 +42,8 @@ view Listing(entry: Entry, on.choose) {
       <Sample goal={@puzzle.goal}/>
       <Score stars={entry.stars()} best={entry.best} par={@puzzle.par()}/>
     </button>
+    <div class="made-tools" role="group" aria-label={entry.made.level.title}>
+      <button on.click={ask_to_remove(entry.made.level)}>"Remove"</button>
+    </div>
   </li>
 }

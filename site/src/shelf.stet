@@ -24,6 +24,11 @@ pub live newest_first =
 
 pub fn find(id: Str) -> Entry? { @saved.get(id) else @unsaved.get(id) }
 
+// These ask the browser, in case this tab hasn't heard of another's change.
+pub fn is_saved(id: Str) -> Bool { Storage.get(:local, puzzle_prefix + id) is not none }
+
+pub fn has(id: Str) -> Bool { is_saved(id) or @unsaved.has(id) }
+
 // Returns the puzzle as it's listed, which keeps the name that it first had.
 pub fn add(made: MadePuzzle) -> MadePuzzle {
   refresh()
@@ -41,6 +46,14 @@ pub fn record_win(id: Str, order_count: Best) {
   var entry = find(id) else return
   entry.record(order_count)
   put(entry)
+}
+
+pub fn remove(id: Str) {
+  claim before write(written, _) { written == id }
+
+  _ = write(id, none)
+  _ = @saved.swap_remove(id)
+  _ = @unsaved.swap_remove(id)
 }
 
 fn put(entry: Entry) {

@@ -1,7 +1,7 @@
-import test_tabs { css, role }
+import test_tabs { css, in_row, role }
 import ./helpers {
-  choose_level, choose_puzzle, give_all, listed, make_puzzle, name_puzzle, open_game, open_list,
-  orders, play_freely, tally, title,
+  all_stored, remove_puzzle, choose_level, choose_puzzle, give_all, listed, make_puzzle,
+  name_puzzle, open_game, open_list, orders, play_freely, tally, title,
 }
 
 with test_tabs
@@ -126,4 +126,64 @@ test "a puzzle that can't be saved is still played and listed" {
   give_all(tab, "Everyone ×2")
   choose_level(tab, 2)
   expect listed(tab) == ["Evens best 1 · par 1"] and tab.stored(:local, evens_key) is none
+}
+
+test "Remove asks first, and then forgets the open puzzle with its best and its attempt" {
+  set_time_limit(120s)
+  tab = open_game()
+  thirds = "Everyone ×3, Everyone −1, Gold ×3"
+  make_puzzle(tab, "Thirds", thirds)
+  give_all(tab, thirds)
+  tab.click("Undo")
+  before = all_stored(tab)
+  open_list(tab)
+  tab.click(in_row("Thirds", "Remove"))
+  expect tab.is_visible("Remove “Thirds”?")
+  for button in ["Cancel", "Close"] { tab.click(button) }
+  expect all_stored(tab) == before and listed(tab) == ["Thirds best 3 · par 3"]
+
+  remove_puzzle(tab, "Thirds")
+  expect title(tab) == "Free play" and orders(tab).join(", ") == thirds and listed(tab).is_empty()
+  tab.reload()
+  expect title(tab) == "Free play" and listed(tab).is_empty()
+  name_puzzle(tab, "Again")
+  expect listed(tab) == ["Again par 3"] and orders(tab).is_empty()
+}
+
+test "making, playing and removing a puzzle leaves every other score and attempt as it was" {
+  set_time_limit(120s)
+  tab = open_game()
+  give_all(tab, "Blue ×2, Gold ×2−1")
+  choose_level(tab, 2)
+  give_all(tab, "Blue ×2")
+  make_puzzle(tab, "Fours", "Everyone ×2, Everyone ×2")
+  give_all(tab, "Everyone ×2, Everyone ×2")
+  tab.click("Undo")
+  play_freely(tab, "Everyone ×2")
+  choose_level(tab, 2)
+  before = all_stored(tab)
+
+  choose_level(tab, 13)
+  name_puzzle(tab, "Evens")
+  give_all(tab, "Everyone ×2")
+  choose_level(tab, 2)
+  expect all_stored(tab).filter(((key, _)) => key != evens_key) == before
+  remove_puzzle(tab, "Evens")
+  expect all_stored(tab) == before and title(tab) == "Mind the first step"
+}
+
+test "a tab plays on at a puzzle that another has removed, and doesn't bring it back" {
+  set_time_limit(120s)
+  (one, other) = (open_game(), open_game())
+  make_puzzle(one, "Fours", "Everyone ×2, Everyone ×2")
+  remove_puzzle(other, "Fours")
+  before = all_stored(one)
+  for _ in 0..2 {
+    give_all(one, "Everyone ×2")
+    expect all_stored(one) == before
+  }
+
+  expect one.is_visible("You matched the maker's 2.") and listed(one).is_empty()
+  one.reload()
+  expect title(one) == "Room for everyone"
 }

@@ -21,6 +21,9 @@ dialog.brief { width: min(26rem, 100vw - 1.5rem) }
 .made-puzzles li { display: grid; grid-template: 1fr / minmax(0, 1fr); gap: 0.3rem; margin: 0 }
 .made-puzzles .made { grid-template-rows: auto 1fr auto; align-items: start; white-space: normal }
 .made b { overflow: hidden; overflow-wrap: anywhere }
+.made-tools { display: flex; gap: 0.3rem; margin-bottom: 0.4rem }
+.made-tools button { flex: 1; min-height: 2rem; padding: 0 0.4rem; font-size: 0.8rem }
+dialog.confirm { overflow-wrap: anywhere; background: var(--panel); color: var(--paper); border: 1px solid var(--edge) }
 .sample { display: grid; grid-template-columns: repeat(10, minmax(0, 1fr)); gap: 2px }
 .sample .seat { width: 100%; height: auto }
 .score { display: flex; align-items: center; justify-content: space-between; font-size: 0.8rem; color: var(--faint) }
