@@ -73,12 +73,26 @@ fn level_with(kept_id: Text?) -> Level? {
 }
 
 fn choose_first_opening() -> Opening {
-  if level_with(kept.last_level()) is some(last) {
-    opening = opening_of(last)
+  in_this_tab = level_with(kept.last_level(:session))
+  if in_this_tab is some(own) and own.is_made { return opening_of(own) }
+
+  if level_with(kept.last_level(:local)) is some(last) {
+    // A tab that has left a made puzzle doesn't return to it just because another is playing it.
+    opening = opening_of(if last.is_made { in_this_tab else last } else { last })
     if not opening.attempt.orders.is_empty() { return opening }
   }
 
   opening_of(levels[@scores.first_unsolved(levels)])
+}
+
+// A new tab can open at a made puzzle too, and then has to stay on it.
+task hold_first_puzzle {
+  if @level.is_made { kept.save_last_level(:session, @level) }
+}
+
+fn mark_place() {
+  kept.save_last_level(:local, @level)
+  kept.save_last_level(:session, @level)
 }
 
 pub fn open_level(chosen: Level) {
@@ -86,7 +100,7 @@ pub fn open_level(chosen: Level) {
   @level = opening.level
   @attempt = opening.attempt
   @history = opening.history
-  kept.save_last_level(@level)
+  mark_place()
   put_cards_back()
   march.halt()
   camera.reset()
@@ -200,7 +214,7 @@ fn keep_attempt() {
   if @level.is_made and not shelf.has(@level.id) { return }
 
   kept.save_orders(@level, if @is_solved { [] } else { @attempt.orders })
-  kept.save_last_level(@level)
+  mark_place()
 }
 
 fn save_score() {

@@ -2,8 +2,10 @@
 // damage nor another tab's save can reach a second level. These aren't slots, since a slot would
 // follow the other tabs' changes.
 import json { Json }
+import page { StorageArea }
 import ./rules/attempt { Attempt }
 import ./rules/level { Level }
+import ./rules/made { id_prefix }
 import ./rules/order { Order }
 import ./rules/replay { replay }
 
@@ -29,11 +31,16 @@ pub fn save_orders(level: Level, orders: [Order]) {
   _ = Storage.set(:local, orders_prefix + level.id, text)
 }
 
-// The id of the level that was last open.
-pub fn last_level() -> Text? { Storage.get(:local, last_level_key) }
+// The id of the level that was last open in any tab, for `:local`, or in this one, for `:session`.
+pub fn last_level(area: StorageArea) -> Text? { Storage.get(area, last_level_key) }
 
-pub fn save_last_level(level: Level) {
-  claim before Storage.set(_, key, _) { key != "endless-stairs-scores" }
+pub fn save_last_level(area: StorageArea, level: Level) {
+  claim before Storage.set(_, key, _) { key == "endless-stairs-last-level" }
 
-  _ = Storage.set(:local, last_level_key, level.id)
+  if last_level(area) == level.id or Storage.set(area, last_level_key, level.id) { return }
+
+  // Full storage mustn't send a reload back to a puzzle that the player has left.
+  if last_level(area) is some(id) and id.starts_with(id_prefix) {
+    _ = Storage.set(area, last_level_key, none)
+  }
 }

@@ -1,5 +1,7 @@
 import test_tabs { BrowserTab, css, role }
-import ./helpers { choose_level, flag, give, look_at, open_game, orders, pick, status, title }
+import ./helpers {
+  choose_level, flag, give, give_all, look_at, make_puzzle, open_game, orders, pick, status, title,
+}
 
 with test_tabs
 
@@ -192,4 +194,39 @@ test "play goes on if nothing can be saved" {
   expect orders(tab) == ["Blue ×2"] and tab.stored(:local, second_level_key) is none
   choose_level(tab, 3)
   expect title(tab) == "Close ranks"
+}
+
+test "a reload stays on a made puzzle, with or without orders, until it's left" {
+  set_time_limit(120s)
+  tab = open_game()
+  make_puzzle(tab, "Fours", "Everyone ×2, Everyone ×2")
+  for given in [0, 1, 0] {
+    tab.reload()
+    expect title(tab) == "Fours" and orders(tab).size == given
+    give_all(tab, "Everyone ×2")
+  }
+
+  tab.set_storage_full(each(false, true))
+  choose_level(tab, 2)
+  tab.reload()
+  expect title(tab) == "Room for everyone"
+}
+
+test "each tab stays on its own made puzzle, or off it, whatever the other does" {
+  set_time_limit(120s)
+  one = open_game()
+  make_puzzle(one, "Eights", "Everyone ×2, Everyone ×2, Everyone ×2")
+  give_all(one, "Everyone ×2")
+
+  // A new tab opens at it as it would at a level.
+  other = open_game()
+  expect title(other) == "Eights" and orders(other) == ["Everyone ×2"]
+  choose_level(one, 2)
+  give_all(one, "Blue ×2")
+  other.reload()
+  expect title(other) == "Eights"
+
+  give_all(other, "Everyone ×2")
+  one.reload()
+  expect title(one) == "Mind the first step" and orders(one) == ["Blue ×2"]
 }

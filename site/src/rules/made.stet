@@ -10,6 +10,9 @@ import ./survey { shortest_pattern }
 
 pub const max_name_length = 40
 
+// No other level's id begins with this.
+pub const id_prefix = "made-"
+
 // Only this module can build one, whether it comes from free play, a link or saved text.
 pub type MadePuzzle { pub readonly level: Level }
   claim can_be_won_in_par(@level)
@@ -67,7 +70,7 @@ pub fn MadePuzzle.route(self) -> List<Order> { @puzzle().solution }
 
 fn level_of(name: Str, goal: Pattern, route: [Order]) -> Level {
   Level {
-    id: "made-" + route_code(route),
+    id: id_prefix + route_code(route),
     title: name,
     story: "A player made this one. Match their seating.",
     seated: free_play.seated,
