@@ -12,3 +12,16 @@ fn byte_of(order: Order) -> u8 {
   move = free_play.moves.find(order.move) else panic("free play has no such card")
   u8((who + 1) * 16 + move + 1)
 }
+
+pub fn read_route_code(code: Str) -> List<Order>? {
+  var route = List<Order>()
+  for byte in try codec.from_hex(code) { route.push(try order_of(byte)) }
+  route
+}
+
+fn order_of(byte: u8) -> Order? {
+  Order {
+    who: try free_play.whos.get(Int(byte / 16) - 1),
+    move: try free_play.moves.get(Int(byte % 16) - 1),
+  }
+}
