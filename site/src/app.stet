@@ -1,5 +1,7 @@
 import widgets/dialog
 import widgets/shortcuts
+import widgets/toasts
+import ./copier { BrowserCopier, Copier }
 import ./desk/applause { Applause }
 import ./desk/chart { Chart }
 import ./desk/hand { Hand }
@@ -9,9 +11,12 @@ import ./game
 import ./heading { Heading }
 import ./kept
 import ./keys
+import ./links { UncopiedLink }
 import ./scene/lift { Lift }
 import ./scene/scene { Scene }
 import ./shelf
+
+with Copier = BrowserCopier {}
 
 // Only a win changes a score: save_score requires one, and the others claim to write other keys.
 claim never uses Storage.set except [
@@ -47,6 +52,8 @@ view Page() {
       }
       <Logbook/>
     </div>
+    <UncopiedLink/>
     <dialog.ConfirmDialog/>
+    <toasts.ToastList/>
   </main>
 }

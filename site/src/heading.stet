@@ -3,6 +3,7 @@ import icons { Icon }
 import ./game
 import ./help { Help }
 import ./level_list { LevelList }
+import ./links
 import ./maker { Maker }
 import ./rules/levels { puzzle_count }
 import ./sheets
@@ -30,6 +31,8 @@ pub view Heading() {
         <button on.click={sheets.open(:maker)}>
           <Icon name={icons.puzzle}/>"Make it a puzzle"
         </button>
+      } else if game.level.is_made {
+        <button on.click={links.copy_link(game.level)}><Icon name={icons.link}/>"Copy link"</button>
       }
     </div>
     <p class="story">{game.level.story}</p>

@@ -2,6 +2,7 @@
 import widgets/dialog
 import ./game
 import ./level_list { Sample, Score }
+import ./links
 import ./rules/entry { Entry }
 import ./rules/level { Level }
 import ./shelf
@@ -43,6 +44,7 @@ view Listing(entry: Entry, on.choose) {
       <Score stars={entry.stars()} best={entry.best} par={@puzzle.par()}/>
     </button>
     <div class="made-tools" role="group" aria-label={entry.made.level.title}>
+      <button on.click={links.copy_link(entry.made.level)}>"Copy link"</button>
       <button on.click={ask_to_remove(entry.made.level)}>"Remove"</button>
     </div>
   </li>

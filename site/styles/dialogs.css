@@ -6,6 +6,7 @@ dialog.sheet::backdrop { background: #0a0920b8 }
 .game .sheet h2 { margin-right: auto }
 dialog.brief { width: min(26rem, 100vw - 1.5rem) }
 .brief form [role=alert] { color: var(--alarm) }
+.brief textarea { word-break: break-all }
 .earned-stars { color: var(--lamp) }
 
 .levels, .made-puzzles { display: grid; grid-template-columns: repeat(auto-fill, minmax(10.5rem, 1fr)); gap: 0.6rem }
@@ -32,3 +33,6 @@ dialog.confirm { overflow-wrap: anywhere; background: var(--panel); color: var(-
 .help ul { flex: 3 1 20rem; display: grid; gap: 0.9rem; margin: 0; padding: 0; list-style: none; font-size: 1rem; color: #ddd8f7 }
 .help b { color: var(--lamp) }
 .help dl { flex: 1 1 14rem; margin: 0 }
+
+/* A toast is at the top of the picture's sky, clear of the heading's buttons and the main one. */
+.toasts { --toasts-inset: 5rem 1rem auto auto }
