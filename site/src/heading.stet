@@ -8,6 +8,9 @@ import ./maker { Maker }
 import ./rules/levels { puzzle_count }
 import ./sheets
 
+// A made puzzle's name is set smaller if it has more characters than this.
+const long_title = 16
+
 pub view Heading() {
   <header class="heading">
     <div class="masthead">
@@ -26,7 +29,13 @@ pub view Heading() {
       </button>
     </div>
     <div class="title-row">
-      <h2 id="level-title" tabindex="-1">{game.level.title}</h2>
+      <h2
+        id="level-title"
+        tabindex="-1"
+        class.long={game.level.is_made and game.level.title.char_count() > long_title}
+      >
+        {game.level.title}
+      </h2>
       if game.goal is none {
         <button on.click={sheets.open(:maker)}>
           <Icon name={icons.puzzle}/>"Make it a puzzle"

@@ -2,6 +2,7 @@
 import widgets/dialog { Dialog }
 import widgets/shortcuts
 import ./keys
+import ./rules/survey { max_pattern_size }
 
 pub view Help(on.close) {
   <Dialog class="sheet" aria-label="How to play" on.close={on.close()}>
@@ -30,6 +31,14 @@ pub view Help(on.close) {
         <li>
           <b>"Check for yourself. "</b>
           "Drag the stairs, click a step, or fly to any number. A level is only solved when the pattern holds on all of them."
+        </li>
+        <li>
+          <b>"Make your own. "</b>
+          "In free play, seat the guests as you like and press “Make it a puzzle”. That seating is the goal, and your orders set par. The pattern has to fit in {max_pattern_size} steps."
+        </li>
+        <li>
+          <b>"Send it to a friend. "</b>
+          "“Copy link” gives a link that opens your puzzle for anyone. Those you make or receive are in the list of levels, and their par can be beaten."
         </li>
       </ul>
       <shortcuts.Sheet commands={keys.commands}/>

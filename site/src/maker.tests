@@ -140,3 +140,10 @@ test "par can be beaten, even in one order, or missed" {
   give_all(tab, "Everyone +1, Everyone +1, Everyone −2, Everyone ×2")
   expect verdict(tab) == "It can be done in 3." and tab.is_visible(role(:img, "2 of 3 stars"))
 }
+
+test "the help explains making and sending" {
+  tab = open_game()
+  tab.click("How to play")
+  expect tab.has_text(css("dialog"), "Make it a puzzle")
+    and tab.has_text(css("dialog"), "Copy link")
+}

@@ -1,7 +1,9 @@
 // What stays in the window, or is scrolled into it, when there isn't room for the whole page.
 import random
 import test_tabs { BrowserTab, css, wait }
-import ./helpers { choose_level, give, open_game, orders, overlap, pick, status }
+import ./helpers {
+  choose_level, give, give_all, make_puzzle, open_game, open_list, orders, overlap, pick, status,
+}
 import ./rules/levels { levels }
 
 with test_tabs
@@ -124,6 +126,51 @@ test "a larger window keeps the stairs, the notice, Undo and the main button in 
   tab = open_game()
   tab.resize(width, height)
   for number in [1 + rng.below(12), 13] { play_in_sight(tab, number, height) }
+}
+
+fn expect_within_width(tab: BrowserTab, selector: Str, width: Int) {
+  expect tab.bounding_boxes(css(selector))
+    .all(box => box.x >= 0.0 and box.x + box.width <= F64(width))
+  expect not tab.overflows_horizontally(css(selector))
+}
+
+test "the longest pattern with the widest name stays in sight, and nothing runs off the side" {
+  set_time_limit(120s)
+  (width, height) = named_windows[each(0..3)]
+  route = "Everyone ×3, Everyone ×3, Everyone ×2, Everyone ×2"
+  tab = open_game()
+  tab.resize(width, height)
+  make_puzzle(tab, "W".repeat(40), route)
+  for label in route.split(',') {
+    tab.click("Hint")
+    expect_play_in_sight(tab, height)
+    expect_within_width(tab, ".heading, #level-title, .title-row button, .desk, .chart", width)
+    give_all(tab, label)
+  }
+
+  wait(2s)
+  expect_play_in_sight(tab, height)
+  expect not overlap(tab.bounding_box(css(".flag span")), tab.bounding_box(css(".story")))
+  open_list(tab)
+  expect_within_width(tab, "dialog, .made, .made b, .made-tools", width)
+  tab.click("Remove")
+  expect_within_width(tab, "dialog.confirm", width)
+}
+
+test "a puzzle with most of the cards keeps play in sight too" {
+  set_time_limit(120s)
+  (width, height) = named_windows[each(0..3)]
+  route = "Blue ×3, Every third +1, Every third ×5, Everyone ×2, Odd steps ÷2, Even steps −2, Gold ×2−1, Everyone ×2, Rose ×2−1, Everyone +3"
+  tab = open_game()
+  make_puzzle(tab, "Many cards", route)
+  tab.resize(width, height)
+  for label in route.split(',') {
+    expect_play_in_sight(tab, height)
+    give_all(tab, label)
+  }
+
+  expect tab.is_visible("All levels")
+  expect_play_in_sight(tab, height)
 }
 
 test "the longest order fits between Undo and its button on a phone" {

@@ -21,7 +21,7 @@ dialog.brief { width: min(26rem, 100vw - 1.5rem) }
 .made-puzzles { margin: 0; padding: 0; list-style: none }
 .made-puzzles li { display: grid; grid-template: 1fr / minmax(0, 1fr); gap: 0.3rem; margin: 0 }
 .made-puzzles .made { grid-template-rows: auto 1fr auto; align-items: start; white-space: normal }
-.made b { overflow: hidden; overflow-wrap: anywhere }
+.made b { overflow: hidden; overflow-wrap: anywhere; white-space: pre-wrap }
 .made-tools { display: flex; gap: 0.3rem; margin-bottom: 0.4rem }
 .made-tools button { flex: 1; min-height: 2rem; padding: 0 0.4rem; font-size: 0.8rem }
 dialog.confirm { overflow-wrap: anywhere; background: var(--panel); color: var(--paper); border: 1px solid var(--edge) }
@@ -34,5 +34,5 @@ dialog.confirm { overflow-wrap: anywhere; background: var(--panel); color: var(-
 .help b { color: var(--lamp) }
 .help dl { flex: 1 1 14rem; margin: 0 }
 
-/* A toast is at the top of the picture's sky, clear of the heading's buttons and the main one. */
-.toasts { --toasts-inset: 5rem 1rem auto auto }
+/* A toast goes over the picture, where it covers no button. */
+.toasts { --toasts-inset: 1rem 11rem auto auto }

@@ -12,5 +12,10 @@ html, body { background: var(--night); color: var(--paper) }
 .masthead { display: flex; flex-wrap: wrap; align-items: center; gap: 0 0.5rem }
 .game .masthead h1 { margin-right: 0.5rem }
 .title-row { display: flex; align-items: center; gap: 0.75rem }
-.heading button { flex: none; min-height: 1.8rem; padding: 0 0.6rem; font-size: 0.8rem; pointer-events: auto }
+.title-row button { flex: none; margin-top: 0.2rem }
+.heading button { min-height: 1.8rem; padding: 0 0.6rem; font-size: 0.8rem; pointer-events: auto }
 .heading h2:focus { outline: none }
+
+/* A made puzzle's name may have no spaces, and letters of any width. */
+.heading h2 { max-width: 26rem; max-height: 4.6em; overflow: clip; overflow-clip-margin: 0.15em; overflow-wrap: anywhere; white-space: pre-wrap }
+.game .heading h2.long { font-size: 1rem; font-weight: 600 }

@@ -8,6 +8,7 @@
    same goes for the low windows that fitted.css lays out in two columns. */
 @media (width < 50rem), (24rem <= height < 36rem), (width < 78rem) and (24rem <= height < 45rem) {
   .game { grid-template-rows: auto auto 1fr }
+  .toasts { --toasts-inset: 7.5rem auto auto 0.9rem }
   .stage { background: #15163f }
   .heading { position: static; padding: 0.6rem 0.9rem 0.5rem }
   .masthead { flex-wrap: nowrap; gap: 0.35rem }
