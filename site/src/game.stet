@@ -107,12 +107,18 @@ pub fn open_level(chosen: Level) {
 }
 
 pub fn remove_puzzle(removed: Level) {
-  claim before shelf.remove(id) { id == removed.id }
-  claim before kept.save_orders(kept_level, _) { kept_level == removed }
+  forget(removed)
+  if removed.id == @level.id { open_level(free_play) }
+}
+
+fn forget(removed: Level) {
+  // No other puzzle's record or attempt is touched.
+  claim before Storage.set(_, key, _) {
+    key == "endless-stairs-puzzle-" + removed.id or key == "endless-stairs-orders-" + removed.id
+  }
 
   shelf.remove(removed.id)
   kept.save_orders(removed, [])
-  if removed.id == @level.id { open_level(free_play) }
 }
 
 pub fn pick_who(card: Who) {

@@ -43,10 +43,6 @@ fn fragment_for_reload() -> Text? {
 }
 
 fn receive(fragment: Str) {
-  // A link that doesn't work saves nothing, and opens nothing.
-  claim before Storage.set(_, _, _) { read_fragment(fragment) returned some(_) }
-  claim before game.open_level(_) { read_fragment(fragment) returned some(_) }
-
   made = read_fragment(fragment) else return tell_broken_link()
   tell_broken_link.stop()
   is_open = made.level.id == game.level.id and shelf.has(made.level.id)

@@ -36,28 +36,27 @@ pub fn add(made: MadePuzzle) -> MadePuzzle {
 
   // Only a number that was written by hand can be too high to add to, and then the two tie.
   newest = @newest_first.first()?.number else 0
-  put(Entry { made, number: newest.checked_add(1) else newest })
+  put(made.level.id, Entry { made, number: newest.checked_add(1) else newest })
   made
 }
 
 // A win doesn't bring back a puzzle that another tab has removed.
 pub fn record_win(id: Str, order_count: Best) {
+  claim before Storage.set(_, key, _) { key == puzzle_prefix + id }
+
   refresh()
   var entry = find(id) else return
   entry.record(order_count)
-  put(entry)
+  put(id, entry)
 }
 
 pub fn remove(id: Str) {
-  claim before write(written, _) { written == id }
-
   _ = write(id, none)
   _ = @saved.swap_remove(id)
   _ = @unsaved.swap_remove(id)
 }
 
-fn put(entry: Entry) {
-  id = entry.id()
+fn put(id: Str, entry: Entry) {
   puzzle = SavedPuzzle {
     name: entry.made.level.title,
     route: entry.made.route(),
@@ -79,6 +78,7 @@ pub fn write(id: Str, text: Str?) -> Bool {
     key != "endless-stairs-scores" and not key.starts_with("endless-stairs-orders-")
   }
 
+  prove (puzzle_prefix + id)[..22] == puzzle_prefix
   Storage.set(:local, puzzle_prefix + id, text)
 }
 

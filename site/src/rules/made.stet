@@ -1,5 +1,6 @@
 // A puzzle that a player has made from their orders in free play.
 import unicode
+import ./crowd { Color }
 import ./level { Level, Puzzle }
 import ./levels { free_play }
 import ./order { Order }
@@ -30,6 +31,21 @@ pub fn name_for(typed: Str) -> Text? {
 
 fn is_control(char: Char) -> Bool { char is '\u{0}'..='\u{1f}' | '\u{7f}'..='\u{9f}' }
 
+// Whether the level starts as free play does, with just the tour groups and cards of the route.
+spec fn is_cut_to(level: Level, route: [Order]) -> Bool {
+  level.seated == free_play.seated
+    and (every color: Color {
+      level.waiting.has(color)
+        == (color != :blue and any order in route { order.who == :wearing(color) })
+    })
+    and (every card in level.whos {
+      any order in route { order.who == card }
+    })
+    and (every card in level.moves {
+      any order in route { order.move == card }
+    })
+}
+
 pub fn make(name: Str, orders: [Order]) -> MadePuzzle {
   claim if succeeds {
     stages = replay(free_play, orders)
@@ -41,6 +57,10 @@ pub fn make(name: Str, orders: [Order]) -> MadePuzzle {
       and result.level.is_won_by(stages[orders.size].stairs)
       and result.level.is_won_by(stages[par].stairs)
       and every i in 0..par { not result.level.is_won_by(stages[i].stairs) }
+  }
+
+  claim if succeeds {
+    result.level.title == name and is_cut_to(result.level, result.route())
   }
 
   stages = replay(free_play, orders)
