@@ -1,6 +1,12 @@
 // What the page does with the largest numbers and the most crowds that a player can reach.
-import test_tabs { BrowserTab, css, wait }
-import ./helpers { choose_level, give, open_game, orders, pick, stands_on, status }
+import json
+import test_tabs { BrowserTab, css, open_blank_tab, wait }
+import ./rules/made { make }
+import ./rules/routes { route_of }
+import ./helpers {
+  choose_level, give, give_all, listed, make_puzzle, open_game, orders, pick, play_freely,
+  stands_on, status,
+}
 
 with test_tabs
 
@@ -80,4 +86,59 @@ test "no run of clicks and keys breaks the page" {
   tab = open_game()
   choose_level(tab, each(1, 12, 13))
   tab.run_random_steps(60)
+}
+
+test "no run of clicks and keys breaks a made puzzle" {
+  set_time_limit(120s)
+  tab = open_game()
+  make_puzzle(tab, "Rope", "Everyone ×2, Everyone +3, Gold ×2")
+  tab.run_random_steps(60)
+}
+
+test "a made puzzle isn't won by a seating whose only flaws are millions of steps up" {
+  set_time_limit(120s)
+  tab = open_game()
+  make_puzzle(
+    tab,
+    "Pairs",
+    "Everyone ×2, Odd steps ×5, Even steps ÷2, Everyone ×3, Every third −1, Everyone −1, Everyone ÷2",
+  )
+  give_all(
+    tab,
+    "Everyone ×2, Every third −1, Odd steps ×3," + "Odd steps ×5,".repeat(10) + "Even steps ÷2",
+  )
+  expect status(tab)
+    == "The pattern holds up to step 146,484,374. Step 146,484,375 should be empty, but has blue."
+}
+
+test "a seating that only looks short is too long, with three thousand crowds or a far-off one" {
+  set_time_limit(120s)
+  tab = open_game()
+  seatings: List<Text> = [
+    "Everyone ×5,".repeat(4) + "Everyone ÷2,".repeat(9) + "Even steps ×5, Every third ×5",
+    "Everyone ×2, Gold ×2−1," + "Gold ×5,".repeat(13),
+    // This was the slowest to judge that a long random search found.
+    "Every third +3," + "Odd steps ×2−1,".repeat(12) + "Odd steps ×5,".repeat(2),
+  ]
+
+  play_freely(tab, seatings[each(0..3)])
+  tab.click("Make it a puzzle")
+  expect orders(tab).size == 15
+    and tab.is_visible("This pattern is too long. It must fit in 36 steps.")
+}
+
+test "hundreds of made puzzles are all listed" {
+  set_time_limit(120s)
+  tab = open_blank_tab()
+  for number in 0..256 {
+    climbs =
+      List.filled_by(8, bit => if (number >> bit) % 2 == 0 { "Everyone +1" } else { "Everyone +3" })
+    route = route_of(climbs.join(","))
+    id = make("A name", route).level.id
+    text = "\{\"name\":\"No. {number}\",\"route\":{json.encode(route)},\"number\":{number}}"
+    tab.store(:local, "endless-stairs-puzzle-{id}", text)
+  }
+
+  tab.visit("/")
+  expect listed(tab) == List.filled_by(256, i => "No. {255 - i} par 8")
 }
