@@ -20,7 +20,7 @@ var uncopied: Text? = none
 // A link is taken out of the address once it has been read, so that a reload or Back can't bring
 // back a puzzle that has since been left or removed.
 task follow_address {
-  restart on router.fragment(), game.level.id
+  restart on router.fragment(), game.level.id, shelf.newest_first
 
   fragment = router.fragment()
   has_link = is_for_puzzle(fragment)

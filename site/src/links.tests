@@ -158,3 +158,20 @@ test "a broken link is told once, leaves a made puzzle open, and is forgotten at
   tab.visit(thirds_link)
   expect tab.count(css(".toast")) == 0
 }
+
+test "a puzzle that couldn't be saved is saved when it's received again" {
+  tab = open_link(thirds_link, is_storage_full: true)
+  choose_level(tab, 2)
+  tab.set_storage_full(false)
+  tab.visit(thirds_link)
+  expect tab.address() == "/" and listed(open_game()) == ["Thirds par 3"]
+}
+
+test "a link that stayed in the address goes when another tab removes its puzzle" {
+  other = open_link(thirds_link)
+  tab = open_link(thirds_link, is_storage_full: true)
+  expect tab.address() == thirds_link
+  remove_puzzle(other, "Thirds")
+  tab.reload()
+  expect title(tab) == "Room for everyone" and listed(tab).is_empty()
+}

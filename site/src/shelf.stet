@@ -32,7 +32,10 @@ pub fn has(id: Str) -> Bool { is_saved(id) or @unsaved.has(id) }
 // Returns the puzzle as it's listed, which keeps the name that it first had.
 pub fn add(made: MadePuzzle) -> MadePuzzle {
   refresh()
-  if find(made.level.id) is some(entry) { return entry.made }
+  if find(made.level.id) is some(entry) {
+    if @unsaved.has(entry.id()) { put(entry.id(), entry) }
+    return entry.made
+  }
 
   // Only a number that was written by hand can be too high to add to, and then the two tie.
   newest = @newest_first.first()?.number else 0
