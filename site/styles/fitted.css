@@ -86,7 +86,7 @@
 
   /* There, a flag has one line and a short pole, so that it passes under the story. */
   @media (width >= 78rem) and (36rem <= height < 48rem) {
-    .flag { height: 0.4rem }
+    .flag { height: 0.8rem }
     .flag span { padding-block: 0.2rem }
     .flag b { display: inline }
   }
