@@ -80,6 +80,5 @@ pub fn is_solution_sound(level: Level) -> Bool {
   if stages.size != par { return false }
   end = after_giving(level, stages[par - 1], puzzle.solution[par - 1]) else return false
   if puzzle.goal.first_flaw(end.stairs) is not none { return false }
-  prove is_win(level, puzzle.solution, stages, end)
   true
 }

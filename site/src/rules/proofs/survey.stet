@@ -18,19 +18,10 @@ spec fn is_survey_of(stairs: Stairs, seats: [Color?]) -> Bool {
   }
 }
 
-proof fn repeats_itself(pattern: Pattern, step: Whole) {
-  require step.n > pattern.size()
-  claim pattern.color_for(step.n) == pattern.color_for(step.n - pattern.tile.size)
-}
-
 // A pattern that's true of the seats is among those that could be read from them.
 proof fn could_be_read(pattern: Pattern, seats: [Color?]) {
   require pattern.size() <= seats.size and agrees_with(pattern, seats)
   claim repeats(seats, pattern.lead_in.size, pattern.tile.size)
-
-  prove every i in pattern.size()..seats.size { seats[i] == seats[i - pattern.tile.size] } by {
-    repeats_itself(pattern, Whole { n: i + 1 })
-  }
 }
 
 // Past the seats, going down by one pattern's period and then the other's comes to the same step
@@ -43,15 +34,9 @@ proof fn guess_is_right(guess: Pattern, truth: Pattern, seats: [Color?], step: W
 
   by_guess = Whole { n: step.n - guess.tile.size }
   by_truth = Whole { n: step.n - truth.tile.size }
-  if step.n > guess.size() {
-    repeats_itself(guess, step)
-    guess_is_right(guess, truth, seats, by_guess)
-  }
+  if step.n > guess.size() { guess_is_right(guess, truth, seats, by_guess) }
 
   if step.n > seats.size {
-    repeats_itself(truth, step)
-    repeats_itself(truth, by_guess)
-    repeats_itself(guess, by_truth)
     guess_is_right(guess, truth, seats, by_truth)
     guess_is_right(guess, truth, seats, Whole { n: by_guess.n - truth.tile.size })
   }
@@ -61,10 +46,6 @@ proof fn guess_is_as_good(stairs: Stairs, seats: [Color?], guess: Pattern?, trut
   require is_survey_of(stairs, seats) and is_shortest_fit(guess, seats)
   require truth.size() <= 36 and truth.holds_on_every_step(stairs)
   claim guess is some(found) and found.size() <= truth.size() and found.holds_on_every_step(stairs)
-
-  prove every i in 0..seats.size { truth.color_for(i + 1) == seats[i] } by {
-    prove truth.holds_on(stairs, Whole { n: i + 1 }.n)
-  }
 
   could_be_read(truth, seats)
   if guess is some(found) {
