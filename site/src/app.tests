@@ -143,7 +143,7 @@ test "a hint gives a nudge, and then picks the cards for someone who's on the ri
 
   give(tab, "Blue", "Double")
   tab.click("Hint")
-  expect status(tab).ends_with("Undo 1 order if you'd like to be shown the way.")
+  expect status(tab).ends_with("Take back your last order if you'd like to be shown the way.")
   expect not tab.is_visible("Pick the next cards")
 }
 
@@ -152,12 +152,13 @@ test "off the solution, a hint counts the orders to undo, even those that match 
   choose_level(tab, 2)
   for _ in 0..2 { give(tab, "Blue", "Double") }
   tab.click("Hint")
-  expect status(tab).ends_with("below those. Undo 1 order if you'd like to be shown the way.")
+  expect status(tab)
+    .ends_with("below those. Take back your last order if you'd like to be shown the way.")
 
   give(tab, "Blue", "Down 1")
   give(tab, "Gold", "Double")
   tab.click("Hint")
-  expect status(tab).ends_with(" Undo 3 orders if you'd like to be shown the way.")
+  expect status(tab).ends_with(" Take back your last 3 orders if you'd like to be shown the way.")
   for _ in 0..3 { tab.click("Undo") }
   tab.click("Hint")
   expect status(tab).ends_with("below those.") and tab.is_visible("Pick the next cards")

@@ -102,7 +102,7 @@ test "a goal can have a lead-in, and the hint leads back to the maker's route" {
   expect tab.texts(css(".step:not(.met) .step-number")).reversed() == ["5", "7", "9"]
   expect status(tab) == "The pattern holds up to step 4. Step 5 wants blue, but is empty."
   tab.click("Hint")
-  expect status(tab).ends_with(" Undo 3 orders if you'd like to be shown the way.")
+  expect status(tab).ends_with(" Take back your last 3 orders if you'd like to be shown the way.")
 
   for _ in 0..3 { tab.click("Undo") }
   tab.click("Hint")

@@ -95,10 +95,15 @@ pub fn compare_with_par(order_count: Int, par: Int, is_made: Bool) -> Text {
 
 pub data Notice { headline: Text, detail: Text }
 
+// What follows "your last".
+fn last_orders(count: Int) -> Text {
+  if count == 1 { "order" } else { "{count} orders" }
+}
+
 pub fn give_hint(puzzle: Puzzle, given: [Order], is_made: Bool) -> Notice {
   astray = puzzle.orders_astray(given)
   aside = if astray > 0 {
-    " Undo {astray.with_noun("order", "orders")} if you'd like to be shown the way."
+    " Take back your last {last_orders(astray)} if you'd like to be shown the way."
   } else if is_made and puzzle.next_order(given) is some(order) {
     " It goes on with {order_label(order)}."
   } else {
