@@ -8,6 +8,7 @@ import ./rules/levels { free_play, levels, puzzle_count }
 import ./rules/order { Move, Order, Who }
 import ./rules/scores { Scores }
 import ./rules/stairs { Refusal, Stairs }
+import ./rules/strike { BlockedStrike, without_order }
 import ./scene/camera
 import ./scene/march
 import ./shelf
@@ -28,6 +29,9 @@ var history = @first_opening.history
 
 // Why the picked cards were refused. It lasts until they or the stairs change.
 pub var refusal: Refusal? = none
+
+// Why an order couldn't be struck out. It lasts until a card is picked or the stairs change.
+pub var blocked_strike: BlockedStrike? = none
 
 pub var is_hint_open = false
 
@@ -124,13 +128,13 @@ fn forget(removed: Level) {
 pub fn pick_who(card: Who) {
   if @is_solved or @who == card { return }
   @who = card
-  @refusal = none
+  forget_refusals()
 }
 
 pub fn pick_move(card: Move) {
   if @is_solved or @move == card { return }
   @move = card
-  @refusal = none
+  forget_refusals()
 }
 
 pub fn toggle_hint() {
@@ -165,6 +169,19 @@ pub fn give_order() {
     return
   }
 
+  @history.record(before)
+  follow_change(before.stairs)
+}
+
+pub fn strike_out(position: Int) {
+  shorter = without_order(@level, @attempt.orders, position) catch blocked {
+    put_cards_back()
+    @blocked_strike = blocked
+    show_notice()
+    return
+  }
+
+  before = replace(edit @attempt, shorter)
   @history.record(before)
   follow_change(before.stairs)
 }
@@ -238,5 +255,10 @@ fn put_cards_back() {
   @who = none
   @move = none
   @is_hint_open = false
+  forget_refusals()
+}
+
+fn forget_refusals() {
   @refusal = none
+  @blocked_strike = none
 }

@@ -5,6 +5,7 @@ import ./rules/order { Move, Order, Who }
 import ./rules/pattern { Pattern }
 import ./rules/run { Run }
 import ./rules/stairs { Refusal, Stairs }
+import ./rules/strike { BlockedStrike }
 import ./rules/trip { Trip, trips_at }
 
 pub table color_title(color: Color) -> Str {
@@ -146,6 +147,19 @@ pub fn explain_refusal(refusal: Refusal, stairs: Stairs, order: Order) -> Notice
         detail: "There would be nowhere to stand for {traveler(fall)}.",
       }
     }
+  }
+}
+
+pub fn explain_blocked_strike(blocked: BlockedStrike, orders: [Order]) -> Notice {
+  harm = match blocked.refusal {
+    :shared_step(step) => "put two people on step {step.with_commas()}"
+    :below_first_step => "send someone below the first step"
+  }
+
+  label = order_label(orders[blocked.refused])
+  Notice {
+    headline: "Refused: order {blocked.struck + 1} has to stay.",
+    detail: "Without it, order {blocked.refused + 1} ({label}) would {harm}.",
   }
 }
 

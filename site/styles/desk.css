@@ -49,10 +49,12 @@
 .tally { color: var(--lamp); font-weight: 600 }
 .logbook ol { display: flex; flex-wrap: wrap; gap: 0.35rem; margin: 0; padding: 0; list-style: none }
 .logbook li {
-  margin: 0; padding: 0.1rem 0.5rem; border-radius: 0.35rem; border-left: 4px solid var(--crowd);
+  display: flex; align-items: center; margin: 0; padding-left: 0.3rem; border-radius: 0.35rem; border-left: 4px solid var(--crowd);
   background: var(--paper); color: var(--ink); font-size: 0.82rem; font-weight: 600; counter-increment: order;
 }
-.logbook li::before { content: counter(order) " "; font-weight: 400; color: #6a6391 }
+.logbook li::before { content: counter(order); margin-right: 0.2rem; font-weight: 400; color: #6a6391 }
+.strike { display: grid; place-items: center; flex: none; width: max(1.5rem, 24px); height: max(1.5rem, 24px); border-radius: 0.35rem; color: #6a6391 }
+.strike:hover { background: var(--alarm); color: var(--ink) }
 .tools { display: flex; gap: 0.4rem; margin-top: auto }
 
 button:where(:not(.lamp, .plain)) { background: #ffffff14; border-color: #ffffff24; color: var(--paper) }

@@ -21,6 +21,13 @@ pub view Logbook() {
         for i, order in @orders key i {
           <li class="color-{if order.who is :wearing(color) { color.name } else { "none" }}">
             {words.order_label(order)}
+            <button
+              class="plain strike"
+              aria-label="Strike out order {i + 1}"
+              on.click={game.strike_out(i)}
+            >
+              <Icon name={icons.x}/>
+            </button>
           </li>
         }
       </ol>

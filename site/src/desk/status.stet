@@ -13,6 +13,10 @@ fn current_notice() -> Notice {
     return words.explain_refusal(refusal, game.attempt.stairs, order)
   }
 
+  if game.blocked_strike is some(blocked) {
+    return words.explain_blocked_strike(blocked, game.attempt.orders)
+  }
+
   if game.is_solved {
     return Notice {
       headline: "The pattern holds on every step,",
@@ -36,9 +40,15 @@ fn current_notice() -> Notice {
 
 pub view Status() {
   live notice = current_notice()
-  live tells_refusal = game.refusal is not none and not game.is_hint_open
+  live tells_refusal =
+    (game.refusal is not none or game.blocked_strike is not none) and not game.is_hint_open
 
-  <div id="notice" class="notice" class.refused={@tells_refusal} class.solved={game.is_solved}>
+  <div
+    id="notice"
+    class="notice"
+    class.refused={@tells_refusal}
+    class.solved={game.is_solved and not @tells_refusal}
+  >
     <p role="status"><strong>{@notice.headline}</strong> " {@notice.detail}"</p>
     if game.is_hint_open and game.suggestion is not none {
       <button on.click={game.pick_suggestion()}>"Pick the next cards"</button>
