@@ -1,6 +1,7 @@
 // The state of play: the level, the attempt at it, and the cards that have been picked.
 import storage
 import extra/undo
+import widgets/toasts
 import ./kept
 import ./rules/attempt { Attempt }
 import ./rules/level { Level }
@@ -12,6 +13,7 @@ import ./rules/strike { BlockedStrike, without_order }
 import ./scene/camera
 import ./scene/march
 import ./shelf
+import ./words
 
 live saved = storage.slot("endless-stairs-scores", Scores())
 pub live scores = @saved.value
@@ -184,6 +186,9 @@ pub fn strike_out(position: Int) {
   before = replace(edit @attempt, shorter)
   @history.record(before)
   follow_change(before.stairs)
+
+  dropped = before.orders.size - 1 - @attempt.orders.size
+  if dropped > 0 { toasts.show(words.tell_dropped(dropped)) }
 }
 
 pub fn take_back() {

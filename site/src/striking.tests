@@ -138,3 +138,21 @@ test "a strike that would send someone below the first step is refused, until a 
   tab.click(role(:radio, each("Gold", "Double")))
   expect status(tab).starts_with("The pattern holds up to step 1.")
 }
+
+test "a shorter list that wins early ends there, and Undo brings all of it back" {
+  set_time_limit(120s)
+  tab = open_game()
+  make_puzzle(tab, "Fours", "Everyone ×2, Odd steps +1, Everyone ×2")
+  give_all(tab, "Everyone ×2, Everyone +1, Everyone ×2, Odd steps +1, Everyone ×2, Everyone ×2")
+  given = orders(tab)
+  strike(tab, 6)
+  expect orders(tab).size == 5 and not tab.has_text(css("body"), "That wins early")
+  tab.click("Undo")
+
+  strike(tab, 2)
+  expect orders(tab) == ["Everyone ×2", "Everyone ×2"]
+  expect tab.is_visible("That wins early, so your last 3 orders went too.")
+  expect listed(tab) == ["Fours best 2 · par 3"]
+  tab.click("Undo")
+  expect orders(tab) == given
+}

@@ -163,6 +163,10 @@ pub fn explain_blocked_strike(blocked: BlockedStrike, orders: [Order]) -> Notice
   }
 }
 
+pub fn tell_dropped(count: Int) -> Text {
+  "That wins early, so your last {last_orders(count)} went too."
+}
+
 fn count_in_words(count: Int) -> Text {
   match count {
     2 => "two"
