@@ -29,6 +29,10 @@ pub view Help(on.close) {
           "and nobody below the first. An order that would break either rule is refused, and costs you nothing."
         </li>
         <li>
+          <b>"Strike out a wasted order "</b>
+          "with the × beside it, under “Orders given”. The later ones move up, unless one of them would then be refused. Undo puts it back."
+        </li>
+        <li>
           <b>"Check for yourself. "</b>
           "Drag the stairs, click a step, or fly to any number. A level is only solved when the pattern holds on all of them."
         </li>

@@ -156,3 +156,38 @@ test "a shorter list that wins early ends there, and Undo brings all of it back"
   tab.click("Undo")
   expect orders(tab) == given
 }
+
+test "the focus stays in the list as the keyboard strikes out its orders" {
+  tab = open_game()
+  play_freely(tab, "Everyone ×2, Everyone +3, Everyone ×3, Everyone +1")
+  tab.press_in("Strike out order 2", "enter")
+  expect orders(tab) == ["Everyone ×2", "Everyone ×3", "Everyone +1"]
+  expect tab.is_focused("Strike out order 2")
+  tab.press("tab")
+  for left in [2, 1] {
+    tab.press("space")
+    expect orders(tab).size == left and tab.is_focused("Strike out order {left}")
+  }
+
+  tab.press("enter")
+  expect orders(tab).is_empty() and tab.is_focused(css(".logbook"))
+  tab.press("ctrl+z")
+  expect orders(tab) == ["Everyone ×2"]
+}
+
+test "a strike that brings a win moves the focus on, and one after a win doesn't" {
+  tab = open_game()
+  give_all(tab, "Blue ×2, Blue ×2, Gold ×2−1")
+  tab.press_in("Strike out order 2", "enter")
+  expect tab.is_focused("Next level")
+  tab.press_in("Strike out order 1", "enter")
+  expect status(tab).starts_with("Refused") and tab.is_focused("Strike out order 1")
+  tab.press_in("Strike out order 2", "enter")
+  expect orders(tab) == ["Blue ×2"] and tab.is_focused("Strike out order 1")
+}
+
+test "the help mentions striking out" {
+  tab = open_game()
+  tab.click("How to play")
+  expect tab.has_text(css("dialog"), "Strike out a wasted order")
+}

@@ -6,7 +6,16 @@ import ../words
 pub view Logbook() {
   live orders = game.attempt.orders
 
-  <section class="logbook" aria-labelledby="logbook-title">
+  fn strike_out(position: Int) {
+    was_solved = game.is_solved
+    game.strike_out(position)
+
+    // A new win takes the focus to its own button, and an emptied list leaves it on the section.
+    if (game.is_solved and not was_solved) or @orders.is_empty() { return }
+    Window.focus_match(".strike", min(position, @orders.size - 1))
+  }
+
+  <section class="logbook" aria-labelledby="logbook-title" tabindex="-1">
     <header>
       <h3 id="logbook-title">"Orders given"</h3>
       <p class="tally">
@@ -24,7 +33,7 @@ pub view Logbook() {
             <button
               class="plain strike"
               aria-label="Strike out order {i + 1}"
-              on.click={game.strike_out(i)}
+              on.click={strike_out(i)}
             >
               <Icon name={icons.x}/>
             </button>
