@@ -30,7 +30,7 @@ pub view Help(on.close) {
         </li>
         <li>
           <b>"Strike out a wasted order "</b>
-          "with the × beside it, under “Orders given”. The later ones move up, unless one of them would then be refused. Undo puts it back."
+          "with the little bin beside it, under “Orders given”. The later ones move up, unless one of them would then be refused. Undo puts it back."
         </li>
         <li>
           <b>"Check for yourself. "</b>

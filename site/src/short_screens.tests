@@ -1,8 +1,9 @@
 // What stays in the window, or is scrolled into it, when there isn't room for the whole page.
 import random
-import test_tabs { BrowserTab, css, wait }
+import test_tabs { BrowserTab, css, open_blank_tab, wait }
 import ./helpers {
-  choose_level, give, give_all, make_puzzle, open_game, open_list, orders, overlap, pick, status,
+  choose_level, give, give_all, make_puzzle, open_game, open_list, orders, overlap, pick,
+  play_freely, status,
 }
 import ./rules/levels { levels }
 
@@ -170,6 +171,72 @@ test "a puzzle with most of the cards keeps play in sight too" {
   }
 
   expect tab.is_visible("All levels")
+  expect_play_in_sight(tab, height)
+}
+
+test "each of fifteen orders can be struck out by touch, with play in sight" {
+  set_time_limit(120s)
+  (width, height) = named_windows[each(0..3)]
+  tab = open_blank_tab()
+  tab.add_touch_screen()
+  tab.set_reduced_motion(true)
+  tab.visit("/")
+  play_freely(tab, "Everyone +1,".repeat(15))
+  tab.resize(width, height)
+  expect_within_width(tab, ".desk, .logbook, .logbook li, .strike", width)
+  expect tab.bounding_boxes(css(".strike")).count(box => min(box.width, box.height) >= 24.0) == 15
+  for number in 1..=15 {
+    tab.tap("Strike out order {number}")
+    expect orders(tab).size == 14
+    expect_play_in_sight(tab, height)
+    tab.tap("Undo")
+  }
+}
+
+test "Tab brings each order's button into sight, and the focus stays in the list after a strike" {
+  set_time_limit(120s)
+  (width, height) = named_windows[each(0..3)]
+  tab = open_game()
+  play_freely(tab, "Everyone +1,".repeat(15))
+  tab.resize(width, height)
+  tab.focus("Strike out order 1")
+  for number in 2..=15 {
+    tab.press("tab")
+    expect tab.is_focused("Strike out order {number}")
+    expect_uncovered(tab, "Strike out order {number}")
+  }
+
+  for _ in 0..12 { tab.press("shift+tab") }
+  tab.press("enter")
+  expect orders(tab).size == 14 and tab.is_focused("Strike out order 3")
+  expect_uncovered(tab, "Strike out order 3")
+  expect_play_in_sight(tab, height)
+}
+
+test "the tallest list of orders doesn't push the applause under its buttons" {
+  set_time_limit(120s)
+  tab = open_game()
+  make_puzzle(tab, "Fours", "Everyone ×2, Odd steps ×2−1, Everyone ×2")
+  give_all(tab, "Everyone ×2," + "Odd steps ×2−1,".repeat(13) + "Everyone ×2")
+  tab.resize(1366, 600)
+  for distance in [-2000.0, 2000.0] {
+    tab.scroll_by(css(".tools"), 0.0, distance)
+    expect_play_in_sight(tab, 600)
+    (stars, words) = (tab.bounding_box(css(".stars")), tab.bounding_box(css(".applause p")))
+    expect stars.y >= tab.bounding_box(css(".desk")).y
+    expect words.y + words.height <= tab.bounding_box(css(".choices")).y
+  }
+}
+
+test "a refused strike is answered with play in sight" {
+  set_time_limit(120s)
+  (width, height) = named_windows[each(0..3)]
+  tab = open_game()
+  make_puzzle(tab, "Odds", "Everyone ×2, Odd steps −1, Everyone −1, Gold ×2")
+  tab.resize(width, height)
+  give_all(tab, "Everyone ×2, Everyone −1")
+  tab.click("Strike out order 1")
+  expect status(tab).ends_with("would send someone below the first step.")
   expect_play_in_sight(tab, height)
 }
 

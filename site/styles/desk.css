@@ -53,8 +53,12 @@
   background: var(--paper); color: var(--ink); font-size: 0.82rem; font-weight: 600; counter-increment: order;
 }
 .logbook li::before { content: counter(order); margin-right: 0.2rem; font-weight: 400; color: #6a6391 }
-.strike { display: grid; place-items: center; flex: none; width: max(1.5rem, 24px); height: max(1.5rem, 24px); border-radius: 0.35rem; color: #6a6391 }
-.strike:hover { background: var(--alarm); color: var(--ink) }
+.strike {
+  display: grid; place-items: center; flex: none; width: max(1.5rem, 24px); height: max(1.5rem, 24px);
+  border-radius: 0.35rem; color: #6a6391;
+}
+.strike:focus-visible { outline: 2px solid #6a4dff; outline-offset: -3px }
+@media (hover: hover) { .strike:hover { background: var(--alarm); color: var(--ink) } }
 .tools { display: flex; gap: 0.4rem; margin-top: auto }
 
 button:where(:not(.lamp, .plain)) { background: #ffffff14; border-color: #ffffff24; color: var(--paper) }

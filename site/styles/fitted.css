@@ -11,7 +11,10 @@
   .announcement, .choices { position: sticky; bottom: 0 }
   .applause { display: flex; flex-direction: column; align-items: center }
   @media (width >= 78rem) and (height >= 36rem) {
-    .tools { position: sticky; bottom: 0; background: var(--night) }
+    /* The orders scroll under the tools, and one that gets the focus stops above them. */
+    .tools { position: sticky; bottom: 0; background: var(--night); box-shadow: 0 1rem 0 0.25rem var(--night), 0 -0.25rem var(--night) }
+    .strike { scroll-margin-bottom: 4rem }
+    .applause { position: sticky; top: 0; max-height: 16rem }
   }
 
   /* Where the cards are above the desk's other panels, Undo and the main button have a bar below

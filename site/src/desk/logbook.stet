@@ -35,7 +35,7 @@ pub view Logbook() {
               aria-label="Strike out order {i + 1}"
               on.click={strike_out(i)}
             >
-              <Icon name={icons.x}/>
+              <Icon name={icons.trash_2}/>
             </button>
           </li>
         }
