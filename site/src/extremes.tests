@@ -31,6 +31,17 @@ test "the guests at step a trillion can be called home from as far as they can b
   expect stands_on(tab, "blue 1000000000000", 1_000_000_000_000)
 }
 
+test "a strike plays out at step a trillion, from as far as the guests can be sent" {
+  set_time_limit(120s)
+  tab = open_free_play(has_motion: true)
+  for _ in 0..15 { give(tab, "Everyone", "Times 5") }
+  tab.click("Trillion")
+  wait(3s)
+  tab.click("Strike out order 1")
+  wait(2s)
+  expect tab.texts(css(".crowds i")) == ["6103515625n"]
+}
+
 test "a clash that's billions of steps up is named and shown" {
   set_time_limit(120s)
   tab = open_free_play()
@@ -79,6 +90,10 @@ test "a crowd can be split into three thousand, and a preview can double that" {
 
   tab.reload()
   expect orders(tab).size == 15 and tab.count(css(".crowds li")) == 3072 + 3
+  tab.click("Strike out order 14")
+  expect orders(tab).size == 14 and stands_on(tab, "blue 1", 2)
+  tab.click("Undo")
+  expect tab.count(css(".crowds li")) == 3072 + 3
 }
 
 test "no run of clicks and keys breaks the page" {

@@ -9,11 +9,11 @@ import ./rules/model { Model }
 import ./rules/order { Order }
 import ./words
 
-type Turn = give_any | give_next | undo | redo | start_over | change_level | reload
+type Turn = give_any | give_next | strike | undo | redo | start_over | change_level | reload
 
 const turns: List<Turn> = [
   :give_any, :give_any, :give_any, :give_next, :give_next, :give_next, :give_next, :undo, :undo,
-  :redo, :redo, :start_over, :change_level, :reload,
+  :redo, :redo, :start_over, :change_level, :reload, :strike, :strike, :strike,
 ]
 
 // These levels' cards keep every clash and flaw among the steps that the model looks at.
@@ -73,6 +73,24 @@ fn Sitting.give(edit self, tab: BrowserTab, order: Order) {
   if not @is_refused { @change_to(@given + [order]) }
 }
 
+// Plays the level again as someone who never gave that order.
+fn Sitting.strike(edit self, tab: BrowserTab, position: Int) {
+  tab.click("Strike out order {position + 1}")
+  var other = Sitting { number: @number }
+  for at, order in @given {
+    if at == position or other.is_won() { continue }
+    var model = other.model()
+    if model.obey(order) is not none {
+      @is_refused = true
+      return
+    }
+
+    other.given.push(order)
+  }
+
+  @change_to(other.given)
+}
+
 fn Sitting.change_to(edit self, take given: List<Order>) {
   @earlier.push(replace(edit @given, given))
   @undone.clear()
@@ -91,13 +109,14 @@ fn Sitting.expect_shown(self, tab: BrowserTab) {
   expect tab.is_disabled("Redo") == @undone.is_empty()
 }
 
-test "the page agrees with a plain model through orders, undos, wins and reloads" with test_tabs {
+test "the page agrees with a plain model through orders, strikes, undos, wins and reloads"
+    with test_tabs {
   set_time_limit(300s)
   var rng = random.new(each(1, 2, 3)), best = Map<Text, Int>(), kept = Map<Int, List<Order>>()
   var sitting = Sitting { number: level_numbers[rng.below(3)] }
   tab = open_game()
   choose_level(tab, sitting.number)
-  for _ in 0..60 {
+  for _ in 0..80 {
     (level, solution) = (sitting.level(), sitting.puzzle().solution)
     match turns[rng.below(turns.size)] {
       :give_any => {
@@ -105,6 +124,9 @@ test "the page agrees with a plain model through orders, undos, wins and reloads
         sitting.give(tab, Order { who, move: level.moves[rng.below(level.moves.size)] })
       }
       :give_next => sitting.give(tab, solution[sitting.given.size % solution.size])
+      :strike => if not sitting.given.is_empty() {
+        sitting.strike(tab, rng.below(sitting.given.size))
+      }
       :undo => {
         tab.press("ctrl+z")
         if sitting.earlier.pop() is some(last) {

@@ -191,3 +191,16 @@ test "the help mentions striking out" {
   tab.click("How to play")
   expect tab.has_text(css("dialog"), "Strike out a wasted order")
 }
+
+test "a strike's win doesn't replace a better best from another tab, or touch that tab's orders" {
+  set_time_limit(120s)
+  (tab, other) = (open_game(), open_game())
+  choose_level(tab, 3)
+  choose_level(other, 3)
+  give_all(tab, "Gold +1, Gold +1, Blue +1, Everyone ÷2")
+  give_all(other, "Everyone +1, Everyone ÷2")
+  strike(tab, 1)
+  expect tab.is_visible("Infinitely many guests, seated in 3 orders")
+  expect scores(tab) == `{"best":{"close-ranks":2}}`
+  expect orders(other) == ["Everyone +1", "Everyone ÷2"]
+}
