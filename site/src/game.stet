@@ -18,8 +18,11 @@ import ./words
 live saved = storage.slot("endless-stairs-scores", Scores())
 pub live scores = @saved.value
 
+// A history with no room would forget each change at once.
+type Past = undo.History<Attempt> where it.max_steps >= 1
+
 // A level as it opens, with its kept orders given and ready to be undone.
-data Opening { level: Level, attempt: Attempt, history: undo.History<Attempt> }
+data Opening { level: Level, attempt: Attempt, history: Past }
 
 var first_opening = choose_first_opening()
 
@@ -27,7 +30,7 @@ pub var level = @first_opening.level
 pub var attempt = @first_opening.attempt
 pub var who: Who? = none
 pub var move: Move? = none
-var history = @first_opening.history
+var history: Past = @first_opening.history
 
 // Why the picked cards were refused. It lasts until they or the stairs change.
 pub var refusal: Refusal? = none
@@ -176,19 +179,38 @@ pub fn give_order() {
 }
 
 pub fn strike_out(position: Int) {
-  shorter = without_order(@level, @attempt.orders, position) catch blocked {
-    put_cards_back()
-    @blocked_strike = blocked
+  before = copy @attempt
+  put_cards_back()
+  @blocked_strike = take_out(position)
+  if @blocked_strike is not none {
     show_notice()
     return
   }
 
-  before = replace(edit @attempt, shorter)
-  @history.record(before)
   follow_change(before.stairs)
-
   dropped = before.orders.size - 1 - @attempt.orders.size
   if dropped > 0 { toasts.show(words.tell_dropped(dropped)) }
+}
+
+fn take_out(position: Int) -> BlockedStrike? {
+  claim @level == old @level
+
+  // One Undo brings back just what was there, and a blocked strike leaves nothing to undo.
+  claim if result is none {
+    undone(@history, @attempt) == old @attempt
+  } else {
+    @attempt == old @attempt and @history == old @history
+  }
+
+  shorter = without_order(@level, @attempt.orders, position) catch blocked { return blocked }
+  @history.record(replace(edit @attempt, shorter))
+  none
+}
+
+// What Undo would leave. Only the claim above uses it.
+fn undone(take steps: undo.History<Attempt>, take latest: Attempt) -> Attempt {
+  steps.undo(edit latest)
+  latest
 }
 
 pub fn take_back() {
