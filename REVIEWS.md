@@ -25,3 +25,37 @@ Each of these is known or looks deliberate, but could hurt a player. The worst i
 4. **A hint can send back someone who's one order from three stars.** On level 12, give Everyone ×2, Gold +1, Blue +1, Rose −2, Rose −2. The hint ends "Take back your last 4 orders if you'd like to be shown the way.", though the seating is the solution's, and Everyone ÷2 wins in par. Should it go by the seating?
 
 README.md's two open questions still stand, and the page does as it says. On level 1, with Blue ×2, Gold ×2−1, striking out order 1 is refused. With Blue ×2, Blue ×2, Gold ×2−1, Blue ×2, striking out order 2 wins and drops the last order too.
+
+## 2027-01-09, at e9a4729
+
+A second review of the same code, which looked where the first didn't. It found two small bugs, both on a phone that's zoomed in or has large text, and none in the rules or in what's saved.
+
+### Bugs
+
+1. **In a window under 280 pixels wide, a tap picks the wrong step.** Open level 1 at 260×560, which is a 390-pixel phone at 150% page zoom, and tap the number on step 6.
+   - It should say "Step 6 has blue guest no. 6", since "How to play" offers clicking a step as the way to check it.
+   - It says "Step 5 has blue guest no. 5". At 240 wide, a tap on step 3 gives step 2, and one on step 8 gives step 6. There, typing 4 in the step field also puts the "Step 4" sign over step 5. Taps were right at 280 wide and above.
+2. **On a phone with large text, "First step" runs off the left edge.** Open level 1 at 360×640, with the browser's text size at 24 pixels.
+   - Every button should be in reach, since README.md allows for larger text, and says that the whole page scrolls where it doesn't fit.
+   - Only the last 17 of the button's 90 pixels show, with the letter "p", and the page won't scroll to the rest. The step field shrinks to a blank box 26 pixels wide. At 412×900 with 32-pixel text, the button is wholly out of sight. With the usual text it's cut off at 280 wide, but fits at 320.
+
+### What was tried
+
+All of the play was on the release build, in Chromium. Phones were emulated, and zoom was tried as the smaller window that it gives.
+
+- What's drawn, up to step one trillion. For 5,797 random orders in free play, the guests' places and tickets, the arrows, the signs and the crowds' formulas agreed with a model that runs the orders backward from a step. So did the people named in 1,550 refusals.
+- A separate search for hard inputs. It found no more than 3,075 crowds, and its largest tickets, about 32 trillion, caused no panic. With the processor slowed six times, those crowds came back from a reload in under three seconds.
+- Every story and hint, read against its level's solution.
+- Clicks on steps in windows from 240 to 3,840 wide, text sizes from 12 to 32 pixels, and forced colors. Up to five fingers, two on one spot, turning the phone during a drag, and huge turns of the wheel.
+- Caps Lock, keys from other layouts, and odd or 400-digit text in the step field.
+- Links with bad escapes, odd paths, HTML for a name, very wide names or 200,000 orders. A link that arrives while "Remove" or "Make a puzzle" is asking. Pasting what "Copy link" copied, also over plain HTTP and from the list of levels.
+- Restarting the browser, coming Back from another site after a second tab has won and removed things, and storage that's cleared during play.
+- Double clicks and taps on "Give the order", "Next level", "Play it again", "Free play", "Make it" and "Remove", in five windows.
+
+### For the owner to decide
+
+These are as README.md has them, or look deliberate. The first review's four still stand.
+
+1. **An old tab overwrites a newer attempt, with nothing said.** In free play, give Everyone +1. In a second tab, give six more orders, and close it. In the first, press Undo and Redo, and reload. The six orders are gone for good. Should a tab warn that the kept attempt has changed since it was opened?
+2. **A whole link with a full stop after it doesn't open.** A link that's copied from the end of a sentence, such as `#puzzle=MTIxODMyOlRoaXJkcw.84952257.`, gets "This puzzle link doesn't work." Should punctuation after a sound check be ignored?
+3. **In dark forced colors, the open level's name can't be read in the list of levels.** It's black on dark blue. The other names and the game itself are clear. Should high-contrast themes be supported?
