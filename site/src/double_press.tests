@@ -1,0 +1,59 @@
+import test_tabs { BrowserTab, css, open_blank_tab, wait }
+import ./helpers { orders, play_freely }
+
+with test_tabs
+
+type Pointer = mouse | finger
+
+const four = "Everyone ×2, Everyone +3, Everyone ×3, Everyone +1"
+
+fn open_for(pointer: Pointer) -> BrowserTab {
+  tab = open_blank_tab()
+  if pointer == :finger { tab.add_touch_screen() }
+  tab.set_reduced_motion(true)
+  tab.visit("/")
+  tab
+}
+
+fn press(tab: BrowserTab, pointer: Pointer, button: Str) {
+  if pointer == :mouse { tab.click(button) } else { tab.tap(button) }
+}
+
+fn press_twice(tab: BrowserTab, pointer: Pointer, button: Str) {
+  if pointer == :mouse { return tab.double_click(button) }
+
+  // The second tap is in the same place, whatever is there by then.
+  tab.hover(button)
+  box = tab.bounding_box(button)
+  for _ in 0..2 {
+    page = tab.bounding_box(css("html"))
+    tab.finger_down(css("html"), box.x + 12.0 - page.x, box.y + 12.0 - page.y)
+    tab.finger_up()
+  }
+}
+
+test "a double click or tap strikes out one order, which one Undo brings back" {
+  set_time_limit(120s)
+  pointer = each(Pointer.mouse, Pointer.finger)
+  tab = open_for(pointer)
+  play_freely(tab, four)
+  press_twice(tab, pointer, "Strike out order 2")
+  expect orders(tab) == ["Everyone ×2", "Everyone ×3", "Everyone +1"]
+  press(tab, pointer, "Undo")
+  expect orders(tab).join(", ") == four
+  press_twice(tab, pointer, "Strike out order 4")
+  expect orders(tab) == ["Everyone ×2", "Everyone +3", "Everyone ×3"]
+}
+
+test "separate clicks, taps and presses of Enter strike out one order each" {
+  set_time_limit(120s)
+  pointer = each(Pointer.mouse, Pointer.finger)
+  tab = open_for(pointer)
+  play_freely(tab, four)
+  press(tab, pointer, "Strike out order 2")
+  wait(2s)
+  press(tab, pointer, "Strike out order 2")
+  expect orders(tab) == ["Everyone ×2", "Everyone +1"]
+  for _ in 0..2 { tab.press("enter") }
+  expect orders(tab).is_empty()
+}
