@@ -1,5 +1,5 @@
 import test_tabs { BrowserTab, css, open_blank_tab, wait }
-import ./helpers { orders, play_freely }
+import ./helpers { give_all, orders, play_freely }
 
 with test_tabs
 
@@ -56,4 +56,36 @@ test "separate clicks, taps and presses of Enter strike out one order each" {
   expect orders(tab) == ["Everyone ×2", "Everyone +1"]
   for _ in 0..2 { tab.press("enter") }
   expect orders(tab).is_empty()
+}
+
+// What the page shows after the steps and any tour, whether a button has the focus, and what one
+// Undo then brings back.
+fn outcome_of(tab: BrowserTab, steps: fn()) -> List<Text> {
+  tab.scroll_by(css("#chart-title"), 0.0, 2000.0)
+  steps()
+  wait(2s)
+  shown = [tab.screen(), "{tab.count(css(":focus:is(.strike, .lamp)"))} in focus"]
+  tab.press("ctrl+z")
+  shown + [tab.screen()]
+}
+
+// In these windows the second half lands on other orders, bare list, the tools and the picture.
+test "a double press on any strike button does just what a single one does" {
+  set_time_limit(120s)
+  pointer = each(Pointer.mouse, Pointer.finger)
+  tab = open_for(pointer)
+  if each(false, true) {
+    give_all(tab, "Blue ×2, Blue ×2, Gold ×2−1")
+  } else {
+    play_freely(tab, "Everyone ×2, Blue +3, Everyone ×3, Every third ×5")
+  }
+
+  for (width, height) in [(1280, 800), (320, 400)] {
+    tab.resize(width, height)
+    for number in 1..=orders(tab).size {
+      button = "Strike out order {number}"
+      expect outcome_of(tab, () => press_twice(tab, pointer, button))
+        == outcome_of(tab, () => press(tab, pointer, button))
+    }
+  }
 }
