@@ -7,6 +7,7 @@ import ./desk/chart { Chart }
 import ./desk/hand { Hand }
 import ./desk/logbook { Logbook }
 import ./desk/status { Status }
+import ./double_press
 import ./game
 import ./heading { Heading }
 import ./kept
@@ -34,6 +35,8 @@ view Page() {
 
   <main
     class="game"
+    on.mount={double_press.listen()}
+    on.pointerdown={double_press.note_press(event)}
     on.keydown={if @listener.press(event, keys.commands) is some(shortcut) { keys.run(shortcut) }}
   >
     <div class="stage">

@@ -1,12 +1,14 @@
 // The orders that have been carried out, and the ways to take them back.
 import icons { Icon }
+import ../double_press
 import ../game
 import ../words
 
 pub view Logbook() {
   live orders = game.attempt.orders
 
-  fn strike_out(position: Int) {
+  fn strike_out(position: Int, click: PointerEvent) {
+    double_press.drop_rest(click)
     was_solved = game.is_solved
     game.strike_out(position)
 
@@ -33,7 +35,7 @@ pub view Logbook() {
             <button
               class="plain strike"
               aria-label="Strike out order {i + 1}"
-              on.click={strike_out(i)}
+              on.click={strike_out(i, event)}
             >
               <Icon name={icons.trash_2}/>
             </button>

@@ -1,6 +1,7 @@
 // The picture of the staircase.
 import page
 import extra/gestures
+import ../double_press
 import ../game
 import ./backdrop { Backdrop, Summit }
 import ./camera
@@ -48,6 +49,7 @@ fn follow_wheel(event: PointerEvent) {
 }
 
 fn toggle_flag(x: F64) {
+  if double_press.is_close_behind { return }
   step = @perspective.step_at(x)
   camera.flag(if step == camera.flagged { none } else { step })
 }
