@@ -1,6 +1,6 @@
 // The seating that a level asks for, and the verdict on whether the entire staircase has it.
 import ./crowd { Color, Crowd }
-import ./run { Run, Whole }
+import ./run { Run, Whole, common_multiple }
 import ./stairs { Stairs }
 
 part proofs/pattern
@@ -143,12 +143,4 @@ fn find_cycle(pattern: Pattern, crowds: [Crowd], ceiling: Int?) -> Cycle {
   }
 
   cycle
-}
-
-fn common_multiple(a: Int, b: Int) -> Int {
-  proved require a >= 1 and b >= 1
-  claim result >= 1 and result % a == 0 and result % b == 0
-
-  divisor = a.gcd(b)
-  a / divisor * b
 }

@@ -79,3 +79,11 @@ fn strides_to_multiple(start: Int, stride: Int, period: Int) -> Int? {
   laps = try strides_to_multiple(missing, period, advance)
   (missing + period * laps) / advance
 }
+
+pub fn common_multiple(a: Int, b: Int) -> Int {
+  proved require a >= 1 and b >= 1
+  claim result >= 1 and result % a == 0 and result % b == 0
+
+  divisor = a.gcd(b)
+  a / divisor * b
+}
