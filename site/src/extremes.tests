@@ -126,6 +126,15 @@ test "a made puzzle isn't won by a seating whose only flaws are millions of step
     == "The pattern holds up to step 146,484,374. Step 146,484,375 should be empty, but has blue."
 }
 
+test "a hint finds the way back from a thousand crowds" {
+  set_time_limit(120s)
+  tab = open_game()
+  make_puzzle(tab, "Fifths", "Everyone ×5, Everyone ÷2")
+  give_all(tab, "Everyone ×5,".repeat(5) + "Everyone ÷2,".repeat(10))
+  tab.click("Hint")
+  expect status(tab).ends_with(" Take back your last 14 orders if you'd like to be shown the way.")
+}
+
 test "a seating that only looks short is too long, with three thousand crowds or a far-off one" {
   set_time_limit(120s)
   tab = open_game()

@@ -4,6 +4,7 @@ import extra/undo
 import widgets/toasts
 import ./kept
 import ./rules/attempt { Attempt }
+import ./rules/hint { Hint, hint_for }
 import ./rules/level { Level }
 import ./rules/levels { free_play, levels, puzzle_count }
 import ./rules/order { Move, Order, Who }
@@ -52,11 +53,8 @@ pub live rehearsal = @order.map(picked => @attempt.stairs.rehearse(picked))
 pub live clash = if @refusal is some(:shared_step(step)) { step } else { none }
 pub live can_give = @order is not none and @attempt.has_orders_left() and not @is_solved
 
-pub live suggestion = if @level.puzzle is some(puzzle) {
-  puzzle.next_order(@attempt.orders)
-} else {
-  none
-}
+// This replays the attempt, so it's only worked out while it's open.
+pub live hint: Hint? = if @is_hint_open { hint_for(@level, @attempt.orders) } else { none }
 
 pub live can_undo = @history.can_undo()
 pub live can_redo = @history.can_redo()
@@ -149,7 +147,7 @@ pub fn toggle_hint() {
 }
 
 pub fn pick_suggestion() {
-  suggested = @suggestion else return
+  some(:give(suggested)) = @hint else return
   pick_who(suggested.who)
   pick_move(suggested.move)
 }

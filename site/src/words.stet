@@ -1,5 +1,6 @@
 // The sentences in which the page describes cards, people and refusals.
 import ./rules/crowd { Color, Place }
+import ./rules/hint { Hint }
 import ./rules/level { Puzzle }
 import ./rules/order { Move, Order, Who }
 import ./rules/pattern { Pattern }
@@ -101,14 +102,12 @@ fn last_orders(count: Int) -> Text {
   if count == 1 { "order" } else { "{count} orders" }
 }
 
-pub fn give_hint(puzzle: Puzzle, given: [Order], is_made: Bool) -> Notice {
-  astray = puzzle.orders_astray(given)
-  aside = if astray > 0 {
-    " Take back your last {last_orders(astray)} if you'd like to be shown the way."
-  } else if is_made and puzzle.next_order(given) is some(order) {
-    " It goes on with {order_label(order)}."
-  } else {
-    ""
+pub fn give_hint(puzzle: Puzzle, hint: Hint, is_made: Bool) -> Notice {
+  aside = match hint {
+    :take_back(count) =>
+      " Take back your last {last_orders(count)} if you'd like to be shown the way."
+    :give(order) if is_made => " It goes on with {order_label(order)}."
+    :give(_) => ""
   }
 
   Notice { headline: "Hint:", detail: puzzle.hint + aside }

@@ -5,8 +5,8 @@ import ../rules/attempt { max_orders }
 import ../words { Notice }
 
 fn current_notice() -> Notice {
-  if game.is_hint_open and game.level.puzzle is some(puzzle) {
-    return words.give_hint(puzzle, game.attempt.orders, game.level.is_made)
+  if game.hint is some(hint) and game.level.puzzle is some(puzzle) {
+    return words.give_hint(puzzle, hint, game.level.is_made)
   }
 
   if game.refusal is some(refusal) and game.order is some(order) {
@@ -50,7 +50,7 @@ pub view Status() {
     class.solved={game.is_solved and not @tells_refusal}
   >
     <p role="status"><strong>{@notice.headline}</strong> " {@notice.detail}"</p>
-    if game.is_hint_open and game.suggestion is not none {
+    if game.hint is some(:give(_)) {
       <button on.click={game.pick_suggestion()}>"Pick the next cards"</button>
     }
     if game.flaw is not none {

@@ -1,19 +1,9 @@
 // Random plays, with the hint beside a plain model that compares the lowest steps one at a time.
 import random
-import ./attempt { Attempt }
 import ./crowd { Color }
-import ./level { Level, Puzzle }
+import ./level { Puzzle }
 import ./levels { free_play, levels, puzzle_count }
 import ./made { make }
-import ./order { Order }
-
-type Hint = give(Order) | take_back(Int)
-
-fn hint_for(level: Level, given: [Order]) -> Hint {
-  puzzle = puzzle_of(level)
-  if puzzle.next_order(given) is some(order) { return :give(order) }
-  :take_back(puzzle.orders_astray(given))
-}
 
 const steps_compared = 500
 
@@ -117,4 +107,10 @@ test "doing as the hint says wins within 15 orders" (seed: u32) {
     expect given.size < 15 and level.whos.has(order.who) and level.moves.has(order.move)
     given.push(order)
   }
+}
+
+test "on the solution's own orders, the hint gives the next one" {
+  level = levels[each(0..puzzle_count)]
+  solution = puzzle_of(level).solution
+  for at, order in solution { expect hint_for(level, solution[..at]) == :give(order) }
 }

@@ -36,28 +36,6 @@ pub fn Puzzle.stars(self, order_count: Int) -> Int {
   if order_count <= @par() { 3 } else if order_count <= @par() + near_par { 2 } else { 1 }
 }
 
-// The next order of the solution, if the orders so far have kept to it.
-pub fn Puzzle.next_order(self, given: [Order]) -> Order? {
-  spec is_on_track = given.size < @solution.size
-    and every i in 0..given.size { given[i] == @solution[i] }
-  claim if is_on_track { result == @solution[given.size] } else { result is none }
-
-  if given.size >= @par() or @solution[..given.size] != given { return none }
-  @solution[given.size]
-}
-
-// The fewest orders to take back before the rest have kept to the solution.
-pub fn Puzzle.orders_astray(self, given: [Order]) -> Int {
-  claim 0 <= result <= given.size and given[..given.size - result].is_prefix_of(@solution)
-  claim every fewer in 0..result { not given[..given.size - fewer].is_prefix_of(@solution) }
-
-  for at, order in given {
-    if @solution.get(at) != order { return given.size - at }
-  }
-
-  0
-}
-
 pub fn Level.start(self) -> Stairs {
   queues =
     @waiting.map(color => Crowd { color, line: :queue(color), places: Run { first: 1, gap: 1 } })

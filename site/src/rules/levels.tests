@@ -68,11 +68,3 @@ test "par earns three stars, and up to two more orders earn two" {
   puzzle = puzzle_of(levels[0])
   expect [2, 3, 4, 5].map(count => puzzle.stars(count)) == [3, 2, 2, 1]
 }
-
-test "the next order is only offered to someone who has kept to the solution" {
-  puzzle = puzzle_of(levels[0])
-  expect puzzle.next_order([]) == tell(:wearing(:blue), :multiply(2))
-  expect puzzle.next_order(puzzle.solution[..1]) == tell(:wearing(:gold), :double_less_one)
-  expect puzzle.next_order([tell(:wearing(:blue), :double_less_one)]) is none
-  expect puzzle.next_order(puzzle.solution) is none
-}

@@ -5,7 +5,7 @@ import ./level { Level, Puzzle }
 import ./levels { free_play }
 import ./order { Order }
 import ./pattern { Pattern }
-import ./replay { can_be_won_in_par, is_solution_sound, replay }
+import ./replay { can_be_won_in_par, replay, solution_stages }
 import ./route { route_code }
 import ./survey { shortest_pattern }
 
@@ -71,7 +71,7 @@ pub fn make(name: Str, orders: [Order]) -> MadePuzzle {
   if par == 0 { fail Obstacle.nothing_to_solve }
 
   level = level_of(name, goal, orders[..par])
-  if not is_solution_sound(level) { panic("a route doesn't win its own puzzle") }
+  if solution_stages(level) is none { panic("a route doesn't win its own puzzle") }
   MadePuzzle { level }
 }
 

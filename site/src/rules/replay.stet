@@ -60,7 +60,7 @@ pub spec fn can_be_won_in_par(level: Level) -> Bool {
 }
 
 // Each order is given at one of `stages`.
-spec fn is_win(level: Level, orders: [Order], stages: [Attempt], end: Attempt) -> Bool {
+pub spec fn is_win(level: Level, orders: [Order], stages: [Attempt], end: Attempt) -> Bool {
   1 <= orders.size <= 15
     and stages.size == orders.size
     and stages[0].stairs == level.start()
@@ -70,15 +70,19 @@ spec fn is_win(level: Level, orders: [Order], stages: [Attempt], end: Attempt) -
     and level.is_won_by(end.stairs)
 }
 
-pub fn is_solution_sound(level: Level) -> Bool {
-  claim if result { can_be_won_in_par(level) }
+// The attempt before each of the solution's orders, or none if they don't win the level.
+pub fn solution_stages(level: Level) -> List<Attempt>? {
+  claim if result is some(stages) {
+    level.puzzle is some(puzzle)
+      and any end: Attempt { is_win(level, puzzle.solution, stages, end) }
+  }
 
-  puzzle = level.puzzle else return false
+  puzzle = try level.puzzle
   par = puzzle.par()
-  if par < 1 or par > max_orders { return false }
+  if par < 1 or par > max_orders { return none }
   stages = replay(level, puzzle.solution[..par - 1])
-  if stages.size != par { return false }
-  end = after_giving(level, stages[par - 1], puzzle.solution[par - 1]) else return false
-  if puzzle.goal.first_flaw(end.stairs) is not none { return false }
-  true
+  if stages.size != par { return none }
+  end = try after_giving(level, stages[par - 1], puzzle.solution[par - 1])
+  if puzzle.goal.first_flaw(end.stairs) is not none { return none }
+  stages
 }

@@ -47,9 +47,9 @@ test "one order that couldn't have been given spoils them all" {
 test "a solution is sound only if it wins with its last order" {
   level = levels[each(0..puzzle_count)]
   puzzle = level.puzzle else panic("the level has no puzzle")
-  expect is_solution_sound(level)
+  expect solution_stages(level) is not none
   for size in [0, puzzle.par() - 1, puzzle.par() + 1] {
     solution = (puzzle.solution + puzzle.solution)[..size]
-    expect not is_solution_sound(Level { ..level, puzzle: Puzzle { ..puzzle, solution } })
+    expect solution_stages(Level { ..level, puzzle: Puzzle { ..puzzle, solution } }) is none
   }
 }

@@ -17,7 +17,7 @@ pub spec fn are_seated_alike(a: Stairs, b: Stairs) -> Bool {
   is_within(a.crowds, b.crowds) and is_within(b.crowds, a.crowds)
 }
 
-spec fn is_within(crowds: [Crowd], others: [Crowd]) -> Bool {
+pub spec fn is_within(crowds: [Crowd], others: [Crowd]) -> Bool {
   every color: Color {
     every line: Line {
       every place: Whole {

@@ -30,6 +30,12 @@ test "seatings are compared however high they first differ, and however many cro
   expect not are_same(spread + "Everyone ×5", "Everyone ×3,".repeat(15))
   expect are_same(spread + "Everyone ×2", "Everyone ×2," + spread)
 
+  // These first differ on step 146,484,375.
+  expect not are_same(
+    "Everyone ×2, Everyone ÷2, Everyone ×3, Every third −1, Everyone −1, Everyone ÷2",
+    "Everyone ×2, Every third −1, Odd steps ×3," + "Odd steps ×5,".repeat(10) + "Even steps ÷2",
+  )
+
   split = "Everyone ×5,".repeat(5) + "Everyone ÷2,".repeat(9)
   expect are_same(split, split) and not are_same(split, split + "Every third +1")
 }
