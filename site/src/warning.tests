@@ -1,6 +1,12 @@
 // What's said when a puzzle or a best can't be saved.
+import random
 import test_tabs { BrowserTab, css, open_blank_tab }
-import ./helpers { choose_level, give_all, listed, make_puzzle, open_game, open_list, title }
+import ./helpers {
+  choose_level, give_all, listed, make_puzzle, open_game, open_list, orders, remove_puzzle, title,
+}
+import ./rules/link { fragment_for }
+import ./rules/made { make }
+import ./rules/routes { route_of }
 
 with test_tabs
 
@@ -71,4 +77,133 @@ test "nothing is said of a best that's already saved, or of an unfinished attemp
   choose_level(tab, 2)
   give_all(tab, "Blue ×2")
   expect warnings(tab) == []
+}
+
+type Turn = win | win_elsewhere | remove_elsewhere | fill_or_clear | reload
+
+const turns: List<Turn> = [
+  :win, :win, :win, :win, :win_elsewhere, :remove_elsewhere, :fill_or_clear, :reload,
+]
+
+// A way to win a level, or else the made puzzle.
+data Win { level: Int?, labels: Text }
+
+const fours = "Everyone ×2, Odd steps +1, Everyone ×2"
+
+const wins: List<Win> = [
+  Win { level: 1, labels: "Blue ×2, Gold ×2−1" },
+  Win { level: 3, labels: "Everyone +1, Everyone ÷2" },
+  Win { level: 3, labels: "Gold +1, Blue +1, Everyone ÷2" },
+  Win { level: none, labels: "Everyone ×2, Everyone ×2" },
+  Win { level: none, labels: fours },
+]
+
+type Bests = Map<Int?, Int>
+
+// The bests that a browser has, and that one of its tabs couldn't save.
+data Keeping {
+  is_full: Bool = true,
+  saved: Bests = Map(),
+  unsaved: Bests = Map(),
+  is_puzzle_saved: Bool = false,
+}
+
+fn improve(edit bests: Bests, level: Int?, count: Int) {
+  bests[level] = min(count, bests.get(level) else count)
+}
+
+fn Keeping.listed(self) -> Bests {
+  var bests = @saved
+  for level, count in @unsaved { improve(edit bests, level, count) }
+  bests
+}
+
+fn listed_bests(tab: BrowserTab) -> Bests {
+  open_list(tab)
+  var bests = Bests()
+  rows: List<(Int?, Text)> = [
+    (1, ".level:nth-child(1)"), (3, ".level:nth-child(3)"), (none, ".made"),
+  ]
+  for (level, row) in rows {
+    for count in 2..=3 {
+      if tab.count(css(row), showing: "best {count}") == 1 { bests[level] = count }
+    }
+  }
+
+  tab.click("Close")
+  bests
+}
+
+fn open_for(tab: BrowserTab, win: Win) {
+  if win.level is some(number) {
+    choose_level(tab, number)
+  } else {
+    tab.visit("/#{fragment_for(make("Fours", route_of(fours)).level)}")
+  }
+
+  if not orders(tab).is_empty() { tab.click("Start over") }
+}
+
+fn expect_warning(tab: BrowserTab, is_due: Bool, warning: Str) {
+  expect warnings(tab) == if is_due { [Text(warning)] } else { [] }
+  if is_due { tab.click("OK") }
+}
+
+fn Keeping.win_here(edit self, tab: BrowserTab, win: Win) {
+  open_for(tab, win)
+  if win.level is none {
+    expect_warning(tab, @is_full and not @is_puzzle_saved, puzzle_warning)
+    if not @is_full { @is_puzzle_saved = true }
+  }
+
+  give_all(tab, win.labels)
+  count = orders(tab).size
+  expect_warning(tab, @is_full and count < (@saved.get(win.level) else 16), best_warning)
+  improve(edit @unsaved, win.level, count)
+  if @is_full { return }
+
+  // The levels' bests are saved together.
+  for level, best in @unsaved {
+    if (level is none) == (win.level is none) { improve(edit @saved, level, best) }
+  }
+}
+
+test "a puzzle or a best is saved or warned of, and stays listed, whatever another tab does" {
+  set_time_limit(300s)
+  var rng = random.new(each(1, 2, 3)), keeping = Keeping {}
+  (tab, other) = (open_game(), open_game())
+  tab.set_storage_full(true)
+  for _ in 0..25 {
+    win = wins[rng.below(wins.size)]
+    match turns[rng.below(turns.size)] {
+      :win => keeping.win_here(tab, win)
+      :win_elsewhere => {
+        // There's room for just this moment.
+        other.set_storage_full(false)
+        open_for(other, win)
+        give_all(other, win.labels)
+        other.set_storage_full(keeping.is_full)
+        improve(edit keeping.saved, win.level, orders(other).size)
+        if win.level is none { keeping.is_puzzle_saved = true }
+      }
+      :remove_elsewhere => if keeping.is_puzzle_saved {
+        remove_puzzle(other, "Fours")
+        keeping.is_puzzle_saved = false
+        _ = keeping.saved.swap_remove(none)
+        _ = keeping.unsaved.swap_remove(none)
+      }
+      :fill_or_clear => {
+        keeping.is_full = not keeping.is_full
+        tab.set_storage_full(keeping.is_full)
+      }
+      :reload => {
+        choose_level(tab, 2)
+        tab.reload()
+        keeping.unsaved.clear()
+      }
+    }
+
+    expect warnings(tab) == [] and listed_bests(tab) == keeping.listed()
+    expect listed_bests(other) == keeping.saved
+  }
 }
