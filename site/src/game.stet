@@ -8,16 +8,25 @@ import ./rules/hint { Hint, hint_for }
 import ./rules/level { Level }
 import ./rules/levels { free_play, levels, puzzle_count }
 import ./rules/order { Move, Order, Who }
-import ./rules/scores { Scores }
+import ./rules/scores { Scores, improves }
 import ./rules/stairs { Refusal, Stairs }
 import ./rules/strike { BlockedStrike, without_order }
 import ./scene/camera
 import ./scene/march
 import ./shelf
+import ./warning
 import ./words
 
-live saved = storage.slot("endless-stairs-scores", Scores())
-pub live scores = @saved.value
+const scores_key = "endless-stairs-scores"
+
+// A slot whose save has failed stops following the other tabs, so the one that's read never saves.
+live saved = storage.slot(scores_key, Scores())
+live saver = storage.slot(scores_key, Scores(), shows_notice: false)
+
+// These are listed until the page is reloaded, and saved with the next level that's won.
+var unsaved = Scores()
+
+pub live scores = @saved.value.joined(@unsaved, levels)
 
 // A history with no room would forget each change at once.
 type Past = undo.History<Attempt> where it.max_steps >= 1
@@ -268,11 +277,18 @@ fn keep_attempt() {
 fn save_score() {
   proved require @level.is_won_by(@attempt.stairs)
 
-  (won, order_count) = (copy @level, @attempt.orders.size)
-  if won.is_made {
-    shelf.record_win(won.id, order_count)
-  } else {
-    @saved.change(it => it.record(won, order_count))
+  order_count = @attempt.orders.size
+  if @level.is_made { return shelf.record_win(@level.id, order_count) }
+
+  @saved.read_again()
+  is_better = improves(@saved.value.best_for(@level), order_count)
+  @unsaved.record(@level, order_count)
+  @saver.set(@scores)
+  if not @saver.has_failed {
+    @unsaved = Scores()
+    warning.withdraw()
+  } else if is_better {
+    warning.show(:best)
   }
 }
 

@@ -1,6 +1,6 @@
 // What's said when a puzzle or a best can't be saved.
 import random
-import test_tabs { BrowserTab, css, open_blank_tab }
+import test_tabs { BrowserTab, css, open_blank_tab, wait }
 import ./helpers {
   choose_level, give_all, listed, make_puzzle, open_game, open_list, orders, remove_puzzle, title,
 }
@@ -79,6 +79,50 @@ test "nothing is said of a best that's already saved, or of an unfinished attemp
   expect warnings(tab) == []
 }
 
+test "a warning stays until it's read, or until a later save works" {
+  tab = open_blank_tab()
+  tab.set_reduced_motion(true)
+  tab.set_storage_full(true)
+  tab.visit(thirds_link)
+  wait(10m)
+  expect warnings(tab) == [puzzle_warning]
+  tab.set_storage_full(false)
+  give_all(tab, thirds)
+  expect warnings(tab) == [] and listed(open_game()) == ["Thirds best 3 · par 3"]
+}
+
+test "a win is warned of if its puzzle has been damaged, but not if another tab has removed it" {
+  tab = open_game()
+  make_puzzle(tab, "Evens", "Everyone ×2")
+  text: Text? = each(none, some("[oops"))
+  tab.store(:local, "endless-stairs-puzzle-made-11", text, is_heard: each(false, true))
+  tab.set_storage_full(true)
+  give_all(tab, "Everyone ×2")
+  expect_warning(tab, text is not none, best_warning)
+}
+
+test "winning again saves a best that couldn't be saved, and keeps scores that can't be read" {
+  set_time_limit(120s)
+  tab = open_game()
+  tab.store(:local, "endless-stairs-scores", "[oops")
+  for is_full in [true, true, false] {
+    tab.set_storage_full(is_full)
+    give_all(tab, "Blue ×2, Gold ×2−1")
+    expect_warning(tab, is_full, best_warning)
+    tab.click("Play it again")
+  }
+
+  expect tab.stored(:local, "endless-stairs-scores") == `{"best":{"room":2}}`
+  expect tab.stored(:local, "endless-stairs-scores.unread") == "[oops"
+}
+
+test "a tab that missed another's save adds to those scores" {
+  tab = open_game()
+  tab.store(:local, "endless-stairs-scores", `{"best":{"ruler":6}}`, is_heard: false)
+  give_all(tab, "Blue ×2, Gold ×2−1")
+  expect tab.stored(:local, "endless-stairs-scores") == `{"best":{"ruler":6,"room":2}}`
+}
+
 type Turn = win | win_elsewhere | remove_elsewhere | fill_or_clear | reload
 
 const turns: List<Turn> = [
@@ -138,6 +182,8 @@ fn open_for(tab: BrowserTab, win: Win) {
   if win.level is some(number) {
     choose_level(tab, number)
   } else {
+    // A link that's already in the address wouldn't be received again.
+    choose_level(tab, 2)
     tab.visit("/#{fragment_for(make("Fours", route_of(fours)).level)}")
   }
 

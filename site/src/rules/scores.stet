@@ -18,6 +18,11 @@ spec fn could_win_in(level: Level, order_count: Int) -> Bool {
   level.puzzle is some(puzzle) and puzzle.solution.size <= order_count <= 15
 }
 
+// Whether a win is a first best, or a better one.
+pub fn improves(best: Int?, order_count: Int) -> Bool {
+  if best is some(count) { order_count < count } else { true }
+}
+
 // A saved count that's too low or too high for a win is taken as no score at all.
 pub fn Scores.best_for(self, level: Level) -> Int? {
   claim every count: Int {
@@ -44,6 +49,15 @@ pub fn Scores.record(edit self, level: Level, order_count: Int) {
   }
 
   @best[level.id] = min(order_count, @best_for(level) else order_count)
+}
+
+// These scores, with each of the other's bests recorded too.
+pub fn Scores.joined(take self, other: Scores, levels: [Level]) -> Scores {
+  for level in levels {
+    if other.best_for(level) is some(best) { @record(level, best) }
+  }
+
+  self
 }
 
 pub fn Scores.stars(self, level: Level) -> Int {
