@@ -33,6 +33,11 @@
   .sentence { font-size: 1rem }
 }
 
+/* A sign over one of the higher steps reaches past the top of a small picture. */
+@media (width < 50rem) {
+  .scene { overflow: clip visible }
+}
+
 @media (prefers-reduced-motion: reduce) {
   .game * { animation: none !important; transition: none !important }
 }

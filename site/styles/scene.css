@@ -1,11 +1,13 @@
 /* The picture of the staircase. */
 .scene { position: absolute; inset: 0; overflow: hidden; user-select: none }
-.scene > svg { display: block; width: 100%; height: 100%; touch-action: pan-y; cursor: grab }
+/* A staircase needs this much room, so a smaller scene crops it. */
+.scene > svg { display: block; width: 100%; min-width: 200px; height: 100%; min-height: 200px; touch-action: pan-y; cursor: grab }
 .scene > svg:active { cursor: grabbing }
 /* Without geometricPrecision, every label is set afresh at each frame of a flight. */
 .scene text { text-anchor: middle; text-rendering: geometricPrecision }
 
 .star { fill: #fff }
+.glow { pointer-events: none }
 .far-hills { fill: #6a3f7c }
 .near-hills { fill: #43306a }
 .lawn { fill: #272252 }
@@ -55,8 +57,8 @@
 .flag { position: absolute; z-index: 2; height: 1.1rem; border-left: 2px solid var(--sign); translate: -1px -100%; pointer-events: none; animation: appear 0.3s; --sign: var(--paper) }
 .flag.clash { --sign: var(--alarm) }
 .flag span {
-  position: absolute; bottom: 100%; padding: 0.3rem 0.65rem; border-radius: 0.5rem;
-  background: var(--sign); color: var(--ink); font-size: 0.8rem; line-height: 1.25; text-align: center; white-space: nowrap;
+  position: absolute; bottom: 100%; width: max-content; padding: 0.3rem 0.65rem; border-radius: 0.5rem;
+  background: var(--sign); color: var(--ink); font-size: 0.8rem; line-height: 1.25; text-align: center;
 }
 .flag b { display: block; font-size: 1rem }
 

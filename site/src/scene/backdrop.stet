@@ -116,5 +116,5 @@ view Land(width: F64, height: F64, horizon: F64) {
 pub view Summit(perspective: Perspective) {
   live summit = perspective.summit()
 
-  <circle cx={@summit.x} cy={@summit.y} r="110" fill="url(#glow)"/>
+  <circle class="glow" cx={@summit.x} cy={@summit.y} r="110" fill="url(#glow)"/>
 }

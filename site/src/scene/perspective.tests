@@ -1,5 +1,5 @@
-type Width = Int where 280 <= it <= 4000
-type Height = Int where 220 <= it <= 1400
+type Width = Int where 200 <= it <= 4000
+type Height = Int where 200 <= it <= 1400
 
 test "each step begins where the one before ends, and higher" (width: Width, height: Height) {
   view = Perspective { width: F64(width), height: F64(height), camera: each(1.0, 7.5, 1.0e12) }

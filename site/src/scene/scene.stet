@@ -26,11 +26,12 @@ live perspective = Perspective {
 live settled = march.current?.from else game.attempt.stairs
 live destination = march.current?.to else game.attempt.stairs.crowds
 
+// The picture is drawn at just its own size, since taps and signs take its units to be pixels.
 task follow_size {
-  await page.watch_rect("#scene", found => {
+  await page.watch_rect("#scene > svg", found => {
     box = found else return
-    @width = max(box.width, 280.0)
-    @height = max(box.height, 220.0)
+    @width = box.width
+    @height = box.height
   })
 }
 
