@@ -130,7 +130,7 @@ export async function withBrowser(steps) {
   const profile = await mkdtemp(join(tmpdir(), "endless-stairs-"))
   const chromium = spawn(
     process.env.CHROME ?? process.env.CHROME_PATH ?? "chromium",
-    ["--headless", "--no-sandbox", "--hide-scrollbars", "--remote-debugging-pipe", `--user-data-dir=${profile}`],
+    ["--headless", "--no-sandbox", "--disable-gpu", "--hide-scrollbars", "--remote-debugging-pipe", `--user-data-dir=${profile}`],
     { stdio: ["ignore", "ignore", "ignore", "pipe", "pipe"], timeout: 300_000 },
   )
   const ended = once(chromium, "exit")
