@@ -1,5 +1,5 @@
 #!/usr/bin/env node
-// The buttons and fields, on zoomed phones and with large text.
+// The buttons, fields and steps, on zoomed phones and with other sizes of text.
 import assert from "node:assert/strict"
 import { withBrowser } from "./chromium.mjs"
 import { findFaults } from "./controls.mjs"
@@ -61,6 +61,27 @@ async function checkLift(tab) {
   }
 }
 
+// Small text makes for the lowest picture, and large text for the widest signs.
+async function checkTaps(tab) {
+  for (const size of [[600, 288, 12], [360, 640, 32]]) {
+    await tab.resize(...size)
+    for (let step = 1; step <= 8; step++) {
+      const point = await tab.run(step => {
+        const plaque = document.querySelector(`[data-step='${step}'] .plaque`)
+        plaque.scrollIntoView({ block: "center" })
+        const { x, y, width, height } = plaque.getBoundingClientRect()
+        return { x: x + width / 2, y: y + height / 2 }
+      }, step)
+      for (const type of ["mousePressed", "mouseReleased"]) {
+        await tab.send("Input.dispatchMouseEvent", { type, ...point, button: "left", clickCount: 1 })
+      }
+
+      await tab.settle()
+      assert.deepEqual([size, await tab.texts(".flag")], [size, [`Step ${step} has blue guest no. ${step}`]])
+    }
+  }
+}
+
 async function checkEveryScreen(tab) {
   const faults = []
   for (const [screen, sign, reach] of screens) {
@@ -78,4 +99,5 @@ async function checkEveryScreen(tab) {
 await withBrowser(async openTab => {
   await checkEveryScreen(await openTab())
   await checkLift(await openTab())
+  await checkTaps(await openTab())
 })

@@ -9,7 +9,7 @@ dialog.brief { width: min(26rem, 100vw - 1.5rem) }
 .brief textarea { word-break: break-all }
 .earned-stars { color: var(--lamp) }
 
-.levels, .made-puzzles { display: grid; grid-template-columns: repeat(auto-fill, minmax(10.5rem, 1fr)); gap: 0.6rem }
+.levels, .made-puzzles { display: grid; grid-template-columns: repeat(auto-fill, minmax(min(10.5rem, 100%), 1fr)); gap: 0.6rem }
 .levels .level, .made-puzzles .made {
   display: grid; grid-template-columns: minmax(0, 1fr); gap: 0.5rem; padding: 0.7rem 0.8rem; text-align: left;
   border: 1px solid var(--edge); border-radius: 0.6rem; background: var(--night);
@@ -36,3 +36,5 @@ dialog.confirm { overflow-wrap: anywhere; background: var(--panel); color: var(-
 
 /* A toast goes over the picture, where it covers no button. */
 .toasts { --toasts-inset: 1rem 11rem auto auto }
+/* A warning stays until it's read, so it makes way for a dialog. */
+dialog .toast[data-kind=warning] { display: none }

@@ -65,6 +65,6 @@
 .lift { position: absolute; right: 1.75rem; top: 32%; display: grid; gap: 0.25rem; width: 8.5rem }
 .game .lift :is(button, input) { min-height: 1.8rem; height: 1.8rem; padding-block: 0; font-size: 0.8rem; background: #14122eb3; border: 1px solid #ffffff30 }
 .lift form { position: relative; display: flex; flex-direction: row; gap: 0.25rem }
-.lift input { width: 0; min-width: 0; flex: 1; padding-inline: 0.5rem }
+.lift input { width: 0; min-width: calc(7.5ch + 1rem); flex: 1; padding-inline: 0.5rem }
 .lift form button { padding-inline: 0.45rem }
 .game .lift [role=alert] { position: absolute; z-index: 2; top: 2.1rem; right: 0; width: 10rem; padding: 0.3rem 0.5rem; border-radius: 0.4rem; background: var(--alarm); color: var(--ink); font-size: 0.8rem }
