@@ -16,7 +16,10 @@ pub view Flag(perspective: Perspective, stairs: Stairs, step: Int, is_clash: Boo
     style.top="{head.y}px"
   >
     // The sign is centered on its pole, unless that would take it past an edge.
-    <span style.max-width="{perspective.width - 8.0}px" style.translate="clamp({4.0 - head.x}px, -50%, {perspective.width - head.x - 4.0}px - 100%)">
+    <span
+      style.max-width="{perspective.width - 8.0}px"
+      style.translate="clamp({4.0 - head.x}px, -50%, {perspective.width - head.x - 4.0}px - 100%)"
+    >
       <b>"Step {step.with_commas()} "</b>
       if is_clash {
         "has no room"

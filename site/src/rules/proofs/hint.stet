@@ -23,26 +23,7 @@ proof fn everyone_has_twin(a: Stairs, b: Stairs) {
   claim every person: Person {
     if is_among(person, a.crowds) { has_twin(b, person) }
   } by {
-    spec place = Whole { n: person.number }
-    prove if is_among(person, a.crowds) {
-      has_color_at(a.crowds, person.color, person.line, place.n)
-    }
-
     find_twin(b, person)
-  }
-}
-
-proof fn shares_too(a: Stairs, b: Stairs, order: Order, step: Whole) {
-  require is_within(a.crowds, b.crowds) and would_share(a.crowds, order, step.n)
-  claim would_share(b.crowds, order, step.n)
-
-  everyone_has_twin(a, b)
-  prove every one: Person {
-    every other: Person {
-      if is_among(one, a.crowds) and is_among(other, a.crowds) and are_twins(one, other) {
-        one == other
-      }
-    }
   }
 }
 
@@ -51,9 +32,7 @@ proof fn is_obeyed_too(a: Stairs, b: Stairs, order: Order) {
   claim is_fair(none, a.crowds, order)
 
   everyone_has_twin(a, b)
-  prove every step: Whole { not would_share(a.crowds, order, step.n) } by {
-    if would_share(a.crowds, order, step.n) { shares_too(a, b, order, step) }
-  }
+  prove every step: Whole { not would_share(a.crowds, order, step.n) }
 }
 
 proof fn stays_within(a: Stairs, b: Stairs, order: Order, next_a: Stairs, next_b: Stairs) {
@@ -88,6 +67,8 @@ proof fn leads_alike(a: Stairs, b: Stairs, order: Order, next_b: Stairs) {
   } by {
     if are_sent(a.crowds, order, next_a.crowds) {
       stays_within(a, b, order, next_a, next_b)
+
+      // The same holds the other way round.
       stays_within(b, a, order, next_b, next_a)
     }
   }
@@ -101,9 +82,6 @@ proof fn has_same_colors(a: Stairs, b: Stairs) {
     every step: Whole {
       has_color_on(a.crowds, color, step.n) == has_color_on(b.crowds, color, step.n)
     }
-  } by {
-    prove has_color_at(a.crowds, color, :stairs, step.n)
-      == has_color_at(b.crowds, color, :stairs, step.n)
   }
 }
 
@@ -130,6 +108,7 @@ proof fn leads_on_to(
   claim leads_on(level, way, stairs, given, solution[at])
 
   if at + 1 < way.size {
+    // Any order but the last leads to the solution's next seating, and the last one wins.
     leads_alike(stairs, way[at].stairs, solution[at], way[at + 1].stairs)
   } else {
     leads_alike(stairs, way[at].stairs, solution[at], end.stairs)
