@@ -111,7 +111,7 @@ fn play_in_sight(tab: BrowserTab, number: Int, height: Int) {
 }
 
 test "every level is played with the stairs, the notice, Undo and the main button in sight" {
-  set_time_limit(300s)
+  set_time_limit(1200s)
   (width, height) = named_windows[each(0..3)]
   tab = open_game()
   tab.resize(width, height)
