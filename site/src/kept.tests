@@ -221,6 +221,7 @@ test "each tab stays on its own made puzzle, or off it, whatever the other does"
   // A new tab opens at it as it would at a level.
   other = open_game()
   expect title(other) == "Eights" and orders(other) == ["Everyone ×2"]
+  expect other.address() == "/"
   choose_level(one, 2)
   give_all(one, "Blue ×2")
   other.reload()

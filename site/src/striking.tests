@@ -157,6 +157,21 @@ test "a shorter list that wins early ends there, and Undo brings all of it back"
   expect orders(tab) == given
 }
 
+test "one Undo brings back all that an early win dropped, even after a refused strike" {
+  tab = open_game()
+  given = "Blue ×2, Blue ×2, Gold ×2−1, Blue ×2"
+  give_all(tab, given)
+  strike(tab, 2)
+  expect orders(tab) == ["Blue ×2", "Gold ×2−1"]
+  expect tab.is_visible("That wins early, so your last order went too.")
+  strike(tab, 1)
+  expect status(tab)
+    == "Refused: order 1 has to stay. Without it, order 2 (Gold ×2−1) would put two people on step 1."
+  expect tab.is_visible("Next level")
+  tab.click("Undo")
+  expect orders(tab).join(", ") == given and scores(tab) == `{"best":{"room":2}}`
+}
+
 test "the focus stays in the list as the keyboard strikes out its orders" {
   tab = open_game()
   play_freely(tab, "Everyone ×2, Everyone +3, Everyone ×3, Everyone +1")

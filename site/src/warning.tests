@@ -12,6 +12,7 @@ with test_tabs
 
 const best_warning = "This browser couldn't save your best."
 const puzzle_warning = "This browser couldn't save the puzzle. Copy its link to keep it."
+const fours = "Everyone ×2, Odd steps +1, Everyone ×2"
 const thirds = "Everyone ×3, Everyone −1, Gold ×3"
 const thirds_link = "/#puzzle=MTIxODMyOlRoaXJkcw.84952257"
 
@@ -123,6 +124,78 @@ test "a tab that missed another's save adds to those scores" {
   expect tab.stored(:local, "endless-stairs-scores") == `{"best":{"ruler":6,"room":2}}`
 }
 
+test "a level's unsaved best is saved with the next win of any level" {
+  set_time_limit(120s)
+  tab = open_game()
+  tab.set_storage_full(true)
+  give_all(tab, "Blue ×2, Gold ×2−1")
+  expect warnings(tab) == [best_warning]
+  tab.set_storage_full(false)
+  choose_level(tab, 3)
+  give_all(tab, "Gold +1, Blue +1, Everyone ÷2")
+  expect warnings(tab) == []
+
+  tab.reload()
+  expect level_scores(tab)[..3] == ["best 2 · par 2", "par 3", "best 3 · par 2"]
+  tab.click("Level 2 of 12")
+  expect tab.is_visible("5 of 36 stars")
+}
+
+test "a made puzzle's unsaved best is saved with its next win, even a worse one" {
+  set_time_limit(120s)
+  tab = open_game()
+  make_puzzle(tab, "Fours", fours)
+  tab.set_storage_full(true)
+  give_all(tab, "Everyone ×2, Everyone ×2")
+  expect tab.is_visible("You beat the maker's 3.") and warnings(tab) == [best_warning]
+  tab.set_storage_full(false)
+  tab.click("Play it again")
+  give_all(tab, fours)
+  expect warnings(tab) == []
+  tab.reload()
+  expect listed(tab) == ["Fours best 2 · par 3"]
+}
+
+test "an unsaved puzzle's warning makes way for a dialog, and a reload brings both back" {
+  set_time_limit(120s)
+  tab = open_game()
+  tab.set_storage_full(true)
+  make_puzzle(tab, "Thirds", thirds)
+  tab.click("How to play")
+  expect not tab.is_visible(puzzle_warning)
+  tab.click("Close")
+  expect tab.is_visible(puzzle_warning)
+  tab.reload()
+  expect title(tab) == "Thirds" and warnings(tab) == [puzzle_warning]
+  choose_level(tab, 2)
+  tab.reload()
+  expect title(tab) == "Room for everyone" and listed(tab).is_empty()
+}
+
+test "a win at a puzzle that another tab has removed is neither saved nor warned of" {
+  tab = open_game()
+  make_puzzle(tab, "Evens", "Everyone ×2")
+  remove_puzzle(open_game(), "Evens")
+  give_all(tab, "Everyone ×2")
+  expect tab.is_visible("You matched the maker's 1.")
+  expect warnings(tab) == [] and listed(tab).is_empty()
+  tab.reload()
+  expect title(tab) == "Room for everyone" and listed(tab).is_empty()
+}
+
+test "a best that couldn't be saved doesn't come back with a puzzle that's made again" {
+  set_time_limit(120s)
+  tab = open_game()
+  make_puzzle(tab, "Evens", "Everyone ×2")
+  tab.set_storage_full(true)
+  give_all(tab, "Everyone ×2")
+  tab.set_storage_full(false)
+  text: Text? = each(none, some("[oops"))
+  tab.store(:local, "endless-stairs-puzzle-made-11", text, is_heard: each(false, true))
+  make_puzzle(tab, "Again", "Everyone ×2")
+  expect listed(tab) == ["Again par 1"]
+}
+
 type Turn = win | win_elsewhere | remove_elsewhere | fill_or_clear | reload
 
 const turns: List<Turn> = [
@@ -131,8 +204,6 @@ const turns: List<Turn> = [
 
 // A way to win a level, or else the made puzzle.
 data Win { level: Int?, labels: Text }
-
-const fours = "Everyone ×2, Odd steps +1, Everyone ×2"
 
 const wins: List<Win> = [
   Win { level: 1, labels: "Blue ×2, Gold ×2−1" },
