@@ -1,6 +1,7 @@
 import widgets/dialog
 import widgets/shortcuts
 import widgets/toasts
+import ./bests
 import ./copier { BrowserCopier, Copier }
 import ./desk/applause { Applause }
 import ./desk/chart { Chart }
@@ -19,9 +20,9 @@ import ./shelf
 
 with Copier = BrowserCopier {}
 
-// Only a win changes a score: save_score requires one, and the others claim to write other keys.
+// Only a win changes a score: record_win requires one, and the others claim to write other keys.
 claim never uses Storage.set except [
-  game.save_score,
+  bests.record_win,
   kept.save_orders,
   kept.save_last_level,
   shelf.write,

@@ -1,32 +1,20 @@
 // The state of play: the level, the attempt at it, and the cards that have been picked.
-import storage
 import extra/undo
 import widgets/toasts
+import ./bests
 import ./kept
 import ./rules/attempt { Attempt }
 import ./rules/hint { Hint, hint_for }
 import ./rules/level { Level }
 import ./rules/levels { free_play, levels, puzzle_count }
 import ./rules/order { Move, Order, Who }
-import ./rules/scores { Scores, improves }
 import ./rules/stairs { Refusal, Stairs }
 import ./rules/strike { BlockedStrike, without_order }
 import ./scene/camera
 import ./scene/march
+import ./scoreboard
 import ./shelf
-import ./warning
 import ./words
-
-const scores_key = "endless-stairs-scores"
-
-// A slot whose save has failed stops following the other tabs, so the one that's read never saves.
-live saved = storage.slot(scores_key, Scores())
-live saver = storage.slot(scores_key, Scores(), shows_notice: false)
-
-// These are listed until the page is reloaded, and saved with the next level that's won.
-var unsaved = Scores()
-
-pub live scores = @saved.value.joined(@unsaved, levels)
 
 // A history with no room would forget each change at once.
 type Past = undo.History<Attempt> where it.max_steps >= 1
@@ -98,7 +86,7 @@ fn choose_first_opening() -> Opening {
     if not opening.attempt.orders.is_empty() { return opening }
   }
 
-  opening_of(levels[@scores.first_unsolved(levels)])
+  opening_of(levels[scoreboard.scores.first_unsolved(levels)])
 }
 
 // A new tab can open at a made puzzle too, and then has to stay on it.
@@ -242,7 +230,7 @@ fn follow_change(before: Stairs) {
   keep_attempt()
   march.go(before, @attempt.stairs)
   if @is_solved {
-    save_score()
+    bests.record_win(@level, @attempt)
     camera.tour()
     Window.scroll_into_view("scene")
   } else if @goal is some(goal) and goal.first_flaw(before) is none {
@@ -272,24 +260,6 @@ fn keep_attempt() {
 
   kept.save_orders(@level, if @is_solved { [] } else { @attempt.orders })
   mark_place()
-}
-
-fn save_score() {
-  proved require @level.is_won_by(@attempt.stairs)
-
-  order_count = @attempt.orders.size
-  if @level.is_made { return shelf.record_win(@level.id, order_count) }
-
-  @saved.read_again()
-  is_better = improves(@saved.value.best_for(@level), order_count)
-  @unsaved.record(@level, order_count)
-  @saver.set(@scores)
-  if not @saver.has_failed {
-    @unsaved = Scores()
-    warning.withdraw()
-  } else if is_better {
-    warning.show(:best)
-  }
 }
 
 fn put_cards_back() {

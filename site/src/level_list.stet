@@ -7,9 +7,10 @@ import ./made_list { MadeList }
 import ./rules/level { Level }
 import ./rules/levels { levels, puzzle_count }
 import ./rules/pattern { Pattern }
+import ./scoreboard
 
 pub view LevelList(on.close) {
-  live earned = levels.sum(level => game.scores.stars(level))
+  live earned = levels.sum(level => scoreboard.scores.stars(level))
 
   fn choose(level: Level) {
     if level.id != game.level.id { game.open_level(level) }
@@ -41,7 +42,11 @@ view Summary(number: Int, level: Level) {
   if level.puzzle is some(puzzle) {
     <b>"{number}. {level.title} "</b>
     <Sample goal={puzzle.goal}/>
-    <Score stars={game.scores.stars(level)} best={game.scores.best_for(level)} par={puzzle.par()}/>
+    <Score
+      stars={scoreboard.scores.stars(level)}
+      best={scoreboard.scores.best_for(level)}
+      par={puzzle.par()}
+    />
   } else {
     <b>{level.title}</b>
     <span class="score">" All the cards, and no goal"</span>

@@ -2,10 +2,11 @@
 // damage nor another tab's save can reach a second one.
 import json { Json }
 import storage
-import ./rules/entry { Best, Entry }
+import ./bests { Saving }
+import ./rules/best { Best }
+import ./rules/entry { Entry }
 import ./rules/made { MadePuzzle, remake }
 import ./rules/order { Order }
-import ./rules/scores { improves }
 import ./warning
 
 const puzzle_prefix = "endless-stairs-puzzle-"
@@ -16,22 +17,20 @@ SavedPuzzle is Json { is_saved = true }
 
 var saved = read_all()
 
-// These are listed until the page is reloaded. The bests are apart from their puzzles, since
-// another tab may save or remove one of those.
+// The puzzles that couldn't be saved, which are listed until the page is reloaded.
 var unsaved = Map<Text, Entry>()
-var unsaved_bests = Map<Text, Best>()
 
 live other_tabs = storage.watch(puzzle_prefix, on.outside_change: refresh())
 
-pub live newest_first = (@saved.values() + @unsaved.values())
-  .map(entry => with_unsaved_best(entry))
+pub live newest_first = (@saved.keys() + @unsaved.keys())
+  .filter_map(id => find(id))
   .sorted_by(entry => (entry.number, entry.id()))
   .reversed()
 
-pub fn find(id: Str) -> Entry? { @saved.get(id) else @unsaved.get(id) }
-
-fn with_unsaved_best(take entry: Entry) -> Entry {
-  if @unsaved_bests.get(entry.id()) is some(best) { entry.record(best) }
+// The puzzle as it's listed, with any best that couldn't be saved.
+pub fn find(id: Str) -> Entry? {
+  var entry = try (@saved.get(id) else @unsaved.get(id))
+  if bests.unsaved.get(id) is some(best) { entry.record(best) }
   entry
 }
 
@@ -56,7 +55,9 @@ pub fn add(made: MadePuzzle) -> MadePuzzle {
   // Only a number that was written by hand can be too high to add to, and then the two tie.
   newest = @newest_first.first()?.number else 0
   entry = find(id) else Entry { made, number: newest.checked_add(1) else newest }
-  if not put(id, entry) {
+  if put(id, entry) {
+    warning.withdraw()
+  } else {
     @unsaved[id] = entry
     warning.show(:puzzle)
   }
@@ -65,41 +66,44 @@ pub fn add(made: MadePuzzle) -> MadePuzzle {
 }
 
 // A win doesn't bring back a puzzle that another tab has removed.
-pub fn record_win(id: Str, order_count: Best) {
+pub fn save_best(id: Str) -> Saving {
   claim before Storage.set(_, key, _) { key == puzzle_prefix + id }
+  claim if put returned false { result == :failed(@saved.get(id)?.best) }
 
-  // If the win can't be written, the player is warned, unless a best that's as good was saved.
-  claim every put(_, entry) returned was_saved {
-    was_saved or (entry.best is some(best) and best <= order_count) or warning.latest == :best
-  }
-
-  if not is_blocked_off(id) { refresh() }
+  refresh_unless_blocked(id)
   entry = find(id) else {
+    bests.release(id)
+
     // A puzzle that's damaged hasn't been removed.
-    if is_saved(id) { warning.show(:best) }
-    return
+    return if is_saved(id) { :failed(none) } else { :removed }
   }
 
-  @unsaved_bests[id] = min(order_count, @unsaved_bests.get(id) else order_count)
-  if not put(id, entry) and improves(entry.best, order_count) { warning.show(:best) }
+  if put(id, entry) { :saved } else { :failed(@saved.get(id)?.best) }
 }
 
-// Once storage is blocked, a saved puzzle seems to have been removed. But then even removing what
-// isn't there is refused.
-fn is_blocked_off(id: Str) -> Bool { @saved.has(id) and not is_saved(id) and not write(id, none) }
+// Blocked storage reads as empty, so a refresh would take every puzzle off the list. If this one
+// seems to have gone, erasing it tells why: blocked storage refuses that, and otherwise there's
+// nothing left to erase.
+fn refresh_unless_blocked(id: Str) {
+  if @saved.has(id) and not is_saved(id) {
+    was_erased = write(id, none)
+    if not was_erased { return }
+  }
+
+  refresh()
+}
 
 pub fn remove(id: Str) {
   _ = write(id, none)
   _ = @saved.swap_remove(id)
   _ = @unsaved.swap_remove(id)
-  _ = @unsaved_bests.swap_remove(id)
+  bests.release(id)
 }
 
-// Returns whether the puzzle was saved, with any best that hadn't been.
-fn put(id: Str, found: Entry) -> Bool {
+// Returns whether the puzzle and its best were saved.
+fn put(id: Str, entry: Entry) -> Bool {
   claim result == Storage.set returned true
 
-  entry = with_unsaved_best(found)
   puzzle = SavedPuzzle {
     name: entry.made.level.title,
     route: entry.made.route(),
@@ -110,8 +114,7 @@ fn put(id: Str, found: Entry) -> Bool {
   if not write(id, json.encode(puzzle)) { return false }
   @saved[id] = entry
   _ = @unsaved.swap_remove(id)
-  _ = @unsaved_bests.swap_remove(id)
-  warning.withdraw()
+  bests.release(id)
   true
 }
 
@@ -126,9 +129,11 @@ pub fn write(id: Str, text: Str?) -> Bool {
 }
 
 fn refresh() {
-  @saved = read_all()
+  earlier = replace(edit @saved, read_all())
   @unsaved.retain((id, _) => not @saved.has(id))
-  @unsaved_bests.retain((id, _) => find(id) is not none)
+  for id, _ in earlier {
+    if not @saved.has(id) { bests.release(id) }
+  }
 }
 
 fn read_all() -> Map<Text, Entry> {

@@ -1,9 +1,6 @@
 // A made puzzle, as it's listed.
-import ./attempt { max_orders }
+import ./best { Best }
 import ./made { MadePuzzle }
-
-// A made puzzle's par can be beaten, so any count that an attempt can have may be its best.
-pub type Best = Int where 1 <= it <= max_orders
 
 // A newer puzzle has a higher number.
 pub data Entry { made: MadePuzzle, number: Int, best: Best? = none }

@@ -1,6 +1,7 @@
 // The fewest orders that each level has been solved in.
 import json { Json }
 import ./attempt { max_orders }
+import ./best { Best }
 import ./level { Level }
 
 // What's saved may have been written by hand, so other modules only see it through `best_for`.
@@ -16,11 +17,6 @@ pub fn Scores.new() -> Scores {
 // A win takes at least par, and no more orders than an attempt can have.
 spec fn could_win_in(level: Level, order_count: Int) -> Bool {
   level.puzzle is some(puzzle) and puzzle.solution.size <= order_count <= 15
-}
-
-// Whether a win is a first best, or a better one.
-pub fn improves(best: Int?, order_count: Int) -> Bool {
-  if best is some(count) { order_count < count } else { true }
 }
 
 // A saved count that's too low or too high for a win is taken as no score at all.
@@ -51,13 +47,14 @@ pub fn Scores.record(edit self, level: Level, order_count: Int) {
   @best[level.id] = min(order_count, @best_for(level) else order_count)
 }
 
-// These scores, with each of the other's bests recorded too.
-pub fn Scores.joined(take self, other: Scores, levels: [Level]) -> Scores {
+// These scores, with each of the levels' wins recorded too. `wins` goes by level id.
+pub fn Scores.joined(self, wins: Map<Text, Best>, levels: [Level]) -> Scores {
+  var joined = self
   for level in levels {
-    if other.best_for(level) is some(best) { @record(level, best) }
+    if wins.get(level.id) is some(count) { joined.record(level, count) }
   }
 
-  self
+  joined
 }
 
 pub fn Scores.stars(self, level: Level) -> Int {
