@@ -16,19 +16,12 @@ pub var unsaved = Map<Text, Best>()
 pub fn record_win(level: Level, attempt: Attempt) {
   proved require level.is_won_by(attempt.stairs)
 
-  // If the win can't be saved, the player is warned, unless a best that's as good was saved before.
-  claim every save(_) returned saving {
-    if saving is :failed(saved_best) {
-      (saved_best is some(best) and best <= attempt.orders.size) or warning.latest == :best
-    }
-  }
-
   order_count = attempt.orders.size
   hold(level.id, order_count)
-  match save(level) {
-    :saved => warning.withdraw()
-    :failed(saved_best) => if improves(saved_best, order_count) { warning.show(:best) }
-    :removed => {}
+  if level.is_made {
+    save_on_shelf(level.id, order_count)
+  } else {
+    tell_player(scoreboard.save_best(level), order_count)
   }
 }
 
@@ -42,8 +35,30 @@ fn hold(id: Str, order_count: Best) {
   @unsaved[id] = min(order_count, @unsaved.get(id) else order_count)
 }
 
-fn save(level: Level) -> Saving {
-  if level.is_made { shelf.save_best(level.id) } else { scoreboard.save_best(level) }
+// The levels have no claim like this one, since the prover can't follow a slot's save.
+fn save_on_shelf(id: Str, order_count: Best) {
+  claim if shelf.put returned false {
+    warning.latest == :best or is_as_good(shelf.saved_best(id), order_count)
+  }
+
+  tell_player(shelf.save_best(id), order_count)
+}
+
+fn tell_player(saving: Saving, order_count: Best) {
+  // A win that can't be saved is warned of, unless a best that's as good was saved before.
+  claim if saving is :failed(saved_best) {
+    warning.latest == :best or is_as_good(saved_best, order_count)
+  }
+
+  match saving {
+    :saved => warning.withdraw()
+    :failed(saved_best) => if improves(saved_best, order_count) { warning.show(:best) }
+    :removed => {}
+  }
+}
+
+spec fn is_as_good(saved_best: Int?, order_count: Int) -> Bool {
+  saved_best is some(best) and best <= order_count
 }
 
 // Stops holding a best, once it has been saved or its puzzle has gone.

@@ -20,9 +20,15 @@ live writer = storage.slot(scores_key, Scores(), shows_notice: false)
 pub fn save_best(won: Level) -> Saving {
   @saved.read_again()
   saved_best = @saved.value.best_for(won)
-  @writer.set(@scores)
-  if @writer.has_failed { return :failed(saved_best) }
-
+  if not write(@scores) { return :failed(saved_best) }
   for level in levels { bests.release(level.id) }
   :saved
+}
+
+fn write(written: Scores) -> Bool {
+  // Nothing is written but the saved scores and the held bests, joined by the proved rule.
+  proved require written == @saved.value.joined(bests.unsaved, levels)
+
+  @writer.set(written)
+  not @writer.has_failed
 }

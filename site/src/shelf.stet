@@ -34,6 +34,8 @@ pub fn find(id: Str) -> Entry? {
   entry
 }
 
+pub fn saved_best(id: Str) -> Best? { @saved.get(id)?.best }
+
 // These ask the browser, in case this tab hasn't heard of another's change.
 pub fn is_saved(id: Str) -> Bool { Storage.get(:local, puzzle_prefix + id) is not none }
 
@@ -68,7 +70,7 @@ pub fn add(made: MadePuzzle) -> MadePuzzle {
 // A win doesn't bring back a puzzle that another tab has removed.
 pub fn save_best(id: Str) -> Saving {
   claim before Storage.set(_, key, _) { key == puzzle_prefix + id }
-  claim if put returned false { result == :failed(@saved.get(id)?.best) }
+  claim if put returned false { result == :failed(saved_best(id)) }
 
   refresh_unless_blocked(id)
   entry = find(id) else {
@@ -78,7 +80,7 @@ pub fn save_best(id: Str) -> Saving {
     return if is_saved(id) { :failed(none) } else { :removed }
   }
 
-  if put(id, entry) { :saved } else { :failed(@saved.get(id)?.best) }
+  if put(id, entry) { :saved } else { :failed(saved_best(id)) }
 }
 
 // Blocked storage reads as empty, so a refresh would take every puzzle off the list. If this one

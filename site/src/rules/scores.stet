@@ -49,6 +49,23 @@ pub fn Scores.record(edit self, level: Level, order_count: Int) {
 
 // These scores, with each of the levels' wins recorded too. `wins` goes by level id.
 pub fn Scores.joined(self, wins: Map<Text, Best>, levels: [Level]) -> Scores {
+  proved require every later in 0..levels.size {
+    every earlier in 0..later { levels[earlier].id != levels[later].id }
+  }
+
+  // Each level that was won has the better of its two counts.
+  claim every level in levels {
+    if wins.get(level.id) is some(count) {
+      result.best.get(level.id) == min(count, @best_for(level) else count)
+    }
+  }
+
+  // No other level gains a score, loses one or has its own changed.
+  claim every id: Text {
+    (wins.has(id) and any level in levels { level.id == id })
+      or result.best.get(id) == @best.get(id)
+  }
+
   var joined = self
   for level in levels {
     if wins.get(level.id) is some(count) { joined.record(level, count) }
