@@ -2,6 +2,7 @@ import widgets/dialog
 import widgets/shortcuts
 import widgets/toasts
 import ./bests
+import ./bookmark
 import ./copier { BrowserCopier, Copier }
 import ./desk/applause { Applause }
 import ./desk/chart { Chart }
@@ -24,7 +25,7 @@ with Copier = BrowserCopier {}
 claim never uses Storage.set except [
   bests.record_win,
   kept.save_orders,
-  kept.save_last_level,
+  bookmark.write,
   shelf.write,
 ]
 

@@ -2,27 +2,21 @@
 import extra/undo
 import widgets/toasts
 import ./bests
-import ./kept
+import ./bookmark
+import ./kept { Past }
 import ./rules/attempt { Attempt }
 import ./rules/hint { Hint, hint_for }
 import ./rules/level { Level }
-import ./rules/levels { free_play, levels, puzzle_count }
+import ./rules/levels { levels, puzzle_count }
 import ./rules/order { Move, Order, Who }
 import ./rules/stairs { Refusal, Stairs }
 import ./rules/strike { BlockedStrike, without_order }
 import ./scene/camera
 import ./scene/march
-import ./scoreboard
 import ./shelf
 import ./words
 
-// A history with no room would forget each change at once.
-type Past = undo.History<Attempt> where it.max_steps >= 1
-
-// A level as it opens, with its kept orders given and ready to be undone.
-data Opening { level: Level, attempt: Attempt, history: Past }
-
-var first_opening = choose_first_opening()
+var first_opening = bookmark.resume()
 
 pub var level = @first_opening.level
 pub var attempt = @first_opening.attempt
@@ -60,69 +54,15 @@ fn order_of(picked_who: Who?, picked_move: Move?) -> Order? {
   Order { who: try picked_who, move: try picked_move }
 }
 
-fn opening_of(chosen: Level) -> Opening {
-  var stages = kept.stages(chosen)
-  latest = stages.pop() else panic("a level has no start")
-
-  // Undo reaches back past any number of fresh starts.
-  var earlier = undo.History<Attempt>.new(max_steps: Size.largest())
-  for stage in take stages { earlier.record(stage) }
-
-  Opening { level: chosen, attempt: latest, history: earlier }
-}
-
-fn level_with(kept_id: Text?) -> Level? {
-  id = try kept_id
-  levels.first_where(it => it.id == id) else shelf.find(id)?.made.level
-}
-
-fn choose_first_opening() -> Opening {
-  in_this_tab = level_with(kept.last_level(:session))
-  if in_this_tab is some(own) and own.is_made { return opening_of(own) }
-
-  if level_with(kept.last_level(:local)) is some(last) {
-    // A tab that has left a made puzzle doesn't return to it just because another is playing it.
-    opening = opening_of(if last.is_made { in_this_tab else last } else { last })
-    if not opening.attempt.orders.is_empty() { return opening }
-  }
-
-  opening_of(levels[scoreboard.scores.first_unsolved(levels)])
-}
-
-// A new tab can open at a made puzzle too, and then has to stay on it.
-task hold_first_puzzle {
-  if @level.is_made { kept.save_last_level(:session, @level) }
-}
-
-fn mark_place() {
-  kept.save_last_level(:local, @level)
-  kept.save_last_level(:session, @level)
-}
-
 pub fn open_level(chosen: Level) {
-  opening = opening_of(chosen)
+  opening = kept.reopen(chosen)
   @level = opening.level
   @attempt = opening.attempt
   @history = opening.history
-  mark_place()
+  bookmark.mark(@level)
   put_cards_back()
   march.halt()
   camera.reset()
-}
-
-pub fn remove_puzzle(removed: Level) {
-  forget(removed)
-  if removed.id == @level.id { open_level(free_play) }
-}
-
-fn forget(removed: Level) {
-  // No other puzzle's record or attempt is touched.
-  claim before Storage.set(_, key, _) {
-    key == "endless-stairs-puzzle-" + removed.id or key == "endless-stairs-orders-" + removed.id
-  }
-
-  shelf.remove(removed.id)
-  kept.save_orders(removed, [])
 }
 
 pub fn pick_who(card: Who) {
@@ -259,7 +199,7 @@ fn keep_attempt() {
   if @level.is_made and not shelf.has(@level.id) { return }
 
   kept.save_orders(@level, if @is_solved { [] } else { @attempt.orders })
-  mark_place()
+  bookmark.mark(@level)
 }
 
 fn put_cards_back() {

@@ -2,21 +2,33 @@
 // damage nor another tab's save can reach a second level. These aren't slots, since a slot would
 // follow the other tabs' changes.
 import json { Json }
-import page { StorageArea }
+import extra/undo
 import ./rules/attempt { Attempt }
 import ./rules/level { Level }
-import ./rules/made { id_prefix }
 import ./rules/order { Order }
 import ./rules/replay { replay }
 
-const last_level_key = "endless-stairs-last-level"
 const orders_prefix = "endless-stairs-orders-"
 
 data KeptAttempt { orders: List<Order> }
 KeptAttempt is Json { is_saved = true }
 
-// The level's start, and the attempt after each of its kept orders.
-pub fn stages(level: Level) -> List<Attempt> { replay(level, read_attempt(level)?.orders else []) }
+// A history with no room would forget each change at once.
+pub type Past = undo.History<Attempt> where it.max_steps >= 1
+
+// A level as it opens, with its kept orders given and ready to be undone.
+pub data Opening { level: Level, attempt: Attempt, history: Past }
+
+pub fn reopen(level: Level) -> Opening {
+  var stages = replay(level, read_attempt(level)?.orders else [])
+  attempt = stages.pop() else panic("a level has no start")
+
+  // Undo reaches back past any number of fresh starts.
+  var history = undo.History<Attempt>.new(max_steps: Size.largest())
+  for stage in take stages { history.record(stage) }
+
+  Opening { level, attempt, history }
+}
 
 fn read_attempt(level: Level) -> KeptAttempt? {
   json.try_decode<KeptAttempt>(try Storage.get(:local, orders_prefix + level.id))
@@ -29,18 +41,4 @@ pub fn save_orders(level: Level, orders: [Order]) {
 
   text: Text? = if orders.is_empty() { none } else { json.encode(KeptAttempt { orders }) }
   _ = Storage.set(:local, orders_prefix + level.id, text)
-}
-
-// The id of the level that was last open in any tab, for `:local`, or in this one, for `:session`.
-pub fn last_level(area: StorageArea) -> Text? { Storage.get(area, last_level_key) }
-
-pub fn save_last_level(area: StorageArea, level: Level) {
-  claim before Storage.set(_, key, _) { key == "endless-stairs-last-level" }
-
-  if last_level(area) == level.id or Storage.set(area, last_level_key, level.id) { return }
-
-  // Full storage mustn't send a reload back to a puzzle that the player has left.
-  if last_level(area) is some(id) and id.starts_with(id_prefix) {
-    _ = Storage.set(area, last_level_key, none)
-  }
 }

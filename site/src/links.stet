@@ -3,9 +3,9 @@ import browser
 import router
 import widgets/dialog { Dialog }
 import widgets/toasts
+import ./bookmark
 import ./copier { Copier }
 import ./game
-import ./kept
 import ./rules/level { Level }
 import ./rules/link { fragment_for, is_for_puzzle, read_fragment }
 import ./sheets
@@ -26,20 +26,12 @@ task follow_address {
   has_link = is_for_puzzle(fragment)
   if has_link and fragment != @own_fragment { receive(fragment) }
 
-  @own_fragment = fragment_for_reload() else ""
+  @own_fragment = bookmark.fragment_for_reload(game.level) else ""
   if @own_fragment != fragment and (has_link or not @own_fragment.is_empty()) {
     (address, _) = router.url.cut('#')
     ending = if @own_fragment.is_empty() { "" } else { "#{@own_fragment}" }
     router.replace(Href.on_this_site(address + ending) else "/")
   }
-}
-
-// Only the address can bring back a puzzle that storage wouldn't take.
-fn fragment_for_reload() -> Text? {
-  id = game.level.id
-  if not game.level.is_made or not shelf.has(id) { return none }
-  if shelf.is_saved(id) and kept.last_level(:session) == id { return none }
-  fragment_for(game.level)
 }
 
 fn receive(fragment: Str) {

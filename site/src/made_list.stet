@@ -1,10 +1,12 @@
-// The made puzzles, in the list of levels.
+// The made puzzles in the list of levels, and removing one.
 import widgets/dialog
 import ./game
+import ./kept
 import ./level_list { Sample, Score }
 import ./links
 import ./rules/entry { Entry }
 import ./rules/level { Level }
+import ./rules/levels { free_play }
 import ./shelf
 
 action ask_to_remove(level: Level) {
@@ -17,8 +19,19 @@ action ask_to_remove(level: Level) {
     is_destructive: true,
   )
   if not is_sure { return }
-  game.remove_puzzle(level)
+  forget(level)
+  if level.id == game.level.id { game.open_level(free_play) }
   Window.focus("made-title")
+}
+
+fn forget(removed: Level) {
+  // No other puzzle's record or attempt is touched.
+  claim before Storage.set(_, key, _) {
+    key == "endless-stairs-puzzle-" + removed.id or key == "endless-stairs-orders-" + removed.id
+  }
+
+  shelf.remove(removed.id)
+  kept.save_orders(removed, [])
 }
 
 pub view MadeList(on.choose: Level) {
