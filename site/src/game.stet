@@ -37,8 +37,9 @@ pub live level_number =
   levels[..puzzle_count].find_where(it => it.id == @level.id).map(at => at + 1)
 
 pub live goal = @level.puzzle?.goal
-pub live flaw = if @goal is some(goal) { goal.first_flaw(@attempt.stairs) } else { none }
-pub live is_solved = @goal is not none and @flaw is none
+live verdict = @level.verdict(@attempt.stairs)
+pub live is_solved = @verdict == :won
+pub live flaw: Int? = if @verdict is :flawed(step) { step } else { none }
 pub live order = order_of(@who, @move)
 pub live rehearsal = @order.map(picked => @attempt.stairs.rehearse(picked))
 pub live clash = if @refusal is some(:shared_step(step)) { step } else { none }
@@ -173,7 +174,7 @@ fn follow_change(before: Stairs) {
     bests.record_win(@level, @attempt)
     camera.tour()
     Window.scroll_into_view("scene")
-  } else if @goal is some(goal) and goal.first_flaw(before) is none {
+  } else if @level.verdict(before) == :won {
     // The win has been taken back, so its tour is over.
     camera.return_to_foot()
   }

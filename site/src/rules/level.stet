@@ -47,6 +47,19 @@ pub spec fn Level.is_won_by(self, stairs: Stairs) -> Bool {
   @puzzle is some(puzzle) and puzzle.goal.holds_on_every_step(stairs)
 }
 
+// `flawed` has the lowest step that breaks the pattern.
+pub type Verdict = won | flawed(Int) | no_goal
+
+pub fn Level.verdict(self, stairs: Stairs) -> Verdict {
+  claim (result == :won) == @is_won_by(stairs)
+  claim if result is :flawed(step) {
+    @puzzle is some(puzzle) and puzzle.goal.first_flaw(stairs) == step
+  }
+
+  puzzle = @puzzle else return :no_goal
+  :flawed(puzzle.goal.first_flaw(stairs) else return :won)
+}
+
 // Reads a tile such as "bg.", which has a letter for each color and a dot for an empty step.
 pub fn tile(letters: Str, lead_in: Str = "") -> Pattern {
   Pattern { lead_in: lead_in.bytes.map(color_of_letter), tile: letters.bytes.map(color_of_letter) }

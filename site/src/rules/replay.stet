@@ -39,7 +39,7 @@ fn play_on(level: Level, before: Attempt, order: Order) -> Attempt? {
   claim if result is some(after) { plays_on(level, before, order, after) }
 
   attempt = try after_giving(level, before, order)
-  if level.puzzle is some(puzzle) and puzzle.goal.first_flaw(attempt.stairs) is none { return none }
+  if level.verdict(attempt.stairs) == :won { return none }
   attempt
 }
 
@@ -83,6 +83,6 @@ pub fn solution_stages(level: Level) -> List<Attempt>? {
   stages = replay(level, puzzle.solution[..par - 1])
   if stages.size != par { return none }
   end = try after_giving(level, stages[par - 1], puzzle.solution[par - 1])
-  if puzzle.goal.first_flaw(end.stairs) is not none { return none }
+  if level.verdict(end.stairs) != :won { return none }
   stages
 }

@@ -65,7 +65,7 @@ pub fn without_order(level: Level, orders: [Order], struck: Int) -> Attempt {
     invariant is_played(level, attempt, stages)
 
     if at == struck { continue }
-    if level.puzzle is some(puzzle) and puzzle.goal.first_flaw(attempt.stairs) is none { break }
+    if level.verdict(attempt.stairs) == :won { break }
     if attempt.give(order) is some(refusal) { fail BlockedStrike { struck, refused: at, refusal } }
     spec stages += [attempt]
   }
