@@ -2,7 +2,7 @@
 // whose best is saved by scoreboard.stet, and for a made puzzle, whose best is saved by shelf.stet.
 import ./rules/attempt { Attempt }
 import ./rules/best { Best, improves }
-import ./rules/level { Level }
+import ./rules/playable { Playable }
 import ./scoreboard
 import ./shelf
 import ./warning
@@ -13,12 +13,13 @@ pub type Saving = saved | failed(saved_best: Int?) | removed
 // By level id. These are listed as if they'd been saved, until the page is reloaded.
 pub var unsaved = Map<Text, Best>()
 
-pub fn record_win(level: Level, attempt: Attempt) {
-  proved require level.is_won_by(attempt.stairs)
+pub fn record_win(won: Playable, attempt: Attempt) {
+  proved require won.level().is_won_by(attempt.stairs)
 
+  level = won.level()
   order_count = attempt.orders.size
   hold(level.id, order_count)
-  if level.is_made {
+  if won.is_made() {
     save_on_shelf(level.id, order_count)
   } else {
     tell_player(scoreboard.save_best(level), order_count)

@@ -9,7 +9,7 @@ import ./kept { Opening }
 import ./rules/level { Level }
 import ./rules/levels { levels }
 import ./rules/link { fragment_for }
-import ./rules/made { id_prefix }
+import ./rules/playable { Playable }
 import ./scoreboard
 import ./shelf
 
@@ -20,21 +20,21 @@ pub fn resume() -> Opening {
   opening = choose_opening()
 
   // A new tab can open at a made puzzle too, and then has to stay on it.
-  if opening.level.is_made { write(:session, opening.level.id) }
+  if opening.playable is :made(puzzle) { write(:session, puzzle.level.id) }
   opening
 }
 
 fn choose_opening() -> Opening {
   in_this_tab = last_level(:session)
-  if in_this_tab is some(own) and own.is_made { return kept.reopen(own) }
+  if in_this_tab is some(own) and own.is_made() { return kept.reopen(own) }
 
   if last_level(:local) is some(last) {
     // A tab that has left a made puzzle doesn't return to it just because another is playing it.
-    opening = kept.reopen(if last.is_made { in_this_tab else last } else { last })
+    opening = kept.reopen(if last.is_made() { in_this_tab else last } else { last })
     if not opening.attempt.orders.is_empty() { return opening }
   }
 
-  kept.reopen(levels[scoreboard.scores.first_unsolved(levels)])
+  kept.reopen(:built_in(scoreboard.scores.first_unsolved(levels)))
 }
 
 // Notes the level that has just been chosen or changed.
@@ -45,15 +45,16 @@ pub fn mark(level: Level) {
 
 // The link to leave in the address while this level is open. Only that can bring back a puzzle if
 // storage wouldn't take it, or this tab's mark on it.
-pub fn fragment_for_reload(level: Level) -> Text? {
-  if not level.is_made or not shelf.has(level.id) { return none }
-  if shelf.is_saved(level.id) and read(:session) == level.id { return none }
-  fragment_for(level)
+pub fn fragment_for_reload(open: Playable) -> Text? {
+  :made(puzzle) = open else return none
+  id = puzzle.level.id
+  if not shelf.has(id) or (shelf.is_saved(id) and read(:session) == id) { return none }
+  fragment_for(puzzle)
 }
 
-fn last_level(area: StorageArea) -> Level? {
+fn last_level(area: StorageArea) -> Playable? {
   id = try read(area)
-  levels.first_where(it => it.id == id) else shelf.find(id)?.made.level
+  Playable.built_in_with(id) else :made((try shelf.find(id)).made)
 }
 
 fn read(area: StorageArea) -> Text? { Storage.get(area, last_level_key) }
@@ -64,7 +65,7 @@ pub fn write(area: StorageArea, id: Str) {
   if read(area) == id or Storage.set(area, last_level_key, id) { return }
 
   // Full storage mustn't send a reload back to a puzzle that the player has left.
-  if read(area) is some(left) and left.starts_with(id_prefix) {
+  if read(area) is some(left) and Playable.built_in_with(left) is none {
     _ = Storage.set(area, last_level_key, none)
   }
 }

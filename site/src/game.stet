@@ -7,8 +7,8 @@ import ./kept { Past }
 import ./rules/attempt { Attempt }
 import ./rules/hint { Hint, hint_for }
 import ./rules/level { Level }
-import ./rules/levels { levels, puzzle_count }
 import ./rules/order { Move, Order, Who }
+import ./rules/playable { Playable }
 import ./rules/stairs { Refusal, Stairs }
 import ./rules/strike { BlockedStrike, without_order }
 import ./scene/camera
@@ -18,7 +18,7 @@ import ./words
 
 var first_opening = bookmark.resume()
 
-pub var level = @first_opening.level
+pub var playable = @first_opening.playable
 pub var attempt = @first_opening.attempt
 pub var who: Who? = none
 pub var move: Move? = none
@@ -32,10 +32,7 @@ pub var blocked_strike: BlockedStrike? = none
 
 pub var is_hint_open = false
 
-// Free play and made puzzles have no number.
-pub live level_number =
-  levels[..puzzle_count].find_where(it => it.id == @level.id).map(at => at + 1)
-
+pub live level: Level = @playable.level()
 pub live goal = @level.puzzle?.goal
 live verdict = @level.verdict(@attempt.stairs)
 pub live is_solved = @verdict == :won
@@ -55,9 +52,9 @@ fn order_of(picked_who: Who?, picked_move: Move?) -> Order? {
   Order { who: try picked_who, move: try picked_move }
 }
 
-pub fn open_level(chosen: Level) {
+pub fn open(chosen: Playable) {
   opening = kept.reopen(chosen)
-  @level = opening.level
+  @playable = opening.playable
   @attempt = opening.attempt
   @history = opening.history
   bookmark.mark(@level)
@@ -171,7 +168,7 @@ fn follow_change(before: Stairs) {
   keep_attempt()
   march.go(before, @attempt.stairs)
   if @is_solved {
-    bests.record_win(@level, @attempt)
+    bests.record_win(@playable, @attempt)
     camera.tour()
     Window.scroll_into_view("scene")
   } else if @level.verdict(before) == :won {
@@ -197,7 +194,7 @@ fn keep_attempt() {
   }
 
   // A puzzle that another tab has removed can be played on, but stays forgotten.
-  if @level.is_made and not shelf.has(@level.id) { return }
+  if @playable.is_made() and not shelf.has(@level.id) { return }
 
   kept.save_orders(@level, if @is_solved { [] } else { @attempt.orders })
   bookmark.mark(@level)

@@ -17,7 +17,7 @@ pub view Heading() {
       <h1>"Room on the Endless Stairs"</h1>
       <button on.click={sheets.open(:levels)}>
         <Icon name={icons.layout_grid}/>
-        if game.level_number is some(number) {
+        if game.playable.number() is some(number) {
           "Level {number} of {puzzle_count}"
         } else {
           "Levels"
@@ -32,7 +32,7 @@ pub view Heading() {
       <h2
         id="level-title"
         tabindex="-1"
-        class.long={game.level.is_made and game.level.title.char_count() > long_title}
+        class.long={game.playable.is_made() and game.level.title.char_count() > long_title}
       >
         {game.level.title}
       </h2>
@@ -40,8 +40,8 @@ pub view Heading() {
         <button on.click={sheets.open(:maker)}>
           <Icon name={icons.puzzle}/>"Make it a puzzle"
         </button>
-      } else if game.level.is_made {
-        <button on.click={links.copy_link(game.level)}><Icon name={icons.link}/>"Copy link"</button>
+      } else if game.playable is :made(puzzle) {
+        <button on.click={links.copy_link(puzzle)}><Icon name={icons.link}/>"Copy link"</button>
       }
     </div>
     <p class="story">{game.level.story}</p>

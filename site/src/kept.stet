@@ -6,6 +6,7 @@ import extra/undo
 import ./rules/attempt { Attempt }
 import ./rules/level { Level }
 import ./rules/order { Order }
+import ./rules/playable { Playable }
 import ./rules/replay { replay }
 
 const orders_prefix = "endless-stairs-orders-"
@@ -17,9 +18,10 @@ KeptAttempt is Json { is_saved = true }
 pub type Past = undo.History<Attempt> where it.max_steps >= 1
 
 // A level as it opens, with its kept orders given and ready to be undone.
-pub data Opening { level: Level, attempt: Attempt, history: Past }
+pub data Opening { playable: Playable, attempt: Attempt, history: Past }
 
-pub fn reopen(level: Level) -> Opening {
+pub fn reopen(playable: Playable) -> Opening {
+  level = playable.level()
   var stages = replay(level, read_attempt(level)?.orders else [])
   attempt = stages.pop() else panic("a level has no start")
 
@@ -27,7 +29,7 @@ pub fn reopen(level: Level) -> Opening {
   var history = undo.History<Attempt>.new(max_steps: Size.largest())
   for stage in take stages { history.record(stage) }
 
-  Opening { level, attempt, history }
+  Opening { playable, attempt, history }
 }
 
 fn read_attempt(level: Level) -> KeptAttempt? {

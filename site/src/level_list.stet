@@ -7,13 +7,14 @@ import ./made_list { MadeList }
 import ./rules/level { Level }
 import ./rules/levels { levels, puzzle_count }
 import ./rules/pattern { Pattern }
+import ./rules/playable { Playable }
 import ./scoreboard
 
 pub view LevelList(on.close) {
   live earned = levels.sum(level => scoreboard.scores.stars(level))
 
-  fn choose(level: Level) {
-    if level.id != game.level.id { game.open_level(level) }
+  fn choose(chosen: Playable) {
+    if chosen.level().id != game.level.id { game.open(chosen) }
     on.close()
   }
 
@@ -28,13 +29,13 @@ pub view LevelList(on.close) {
         <button
           class="plain level"
           aria-current={level.id == game.level.id}
-          on.click={choose(level)}
+          on.click={choose(:built_in(index))}
         >
           <Summary number={index + 1} level={level}/>
         </button>
       }
     </div>
-    <MadeList on.choose={choose(value)}/>
+    <MadeList on.choose={choose(:made(value))}/>
   </Dialog>
 }
 

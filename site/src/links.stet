@@ -6,8 +6,8 @@ import widgets/toasts
 import ./bookmark
 import ./copier { Copier }
 import ./game
-import ./rules/level { Level }
 import ./rules/link { fragment_for, is_for_puzzle, read_fragment }
+import ./rules/made { MadePuzzle }
 import ./sheets
 import ./shelf
 
@@ -26,7 +26,7 @@ task follow_address {
   has_link = is_for_puzzle(fragment)
   if has_link and fragment != @own_fragment { receive(fragment) }
 
-  @own_fragment = bookmark.fragment_for_reload(game.level) else ""
+  @own_fragment = bookmark.fragment_for_reload(game.playable) else ""
   if @own_fragment != fragment and (has_link or not @own_fragment.is_empty()) {
     (address, _) = router.url.cut('#')
     ending = if @own_fragment.is_empty() { "" } else { "#{@own_fragment}" }
@@ -39,7 +39,7 @@ fn receive(fragment: Str) {
   tell_broken_link.stop()
   is_open = made.level.id == game.level.id and shelf.has(made.level.id)
   listed = shelf.add(made)
-  if not is_open { game.open_level(listed.level) }
+  if not is_open { game.open(:made(listed)) }
   sheets.close()
   @uncopied = none
 }
@@ -56,10 +56,10 @@ action tell_broken_link() {
   )
 }
 
-pub action copy_link(level: Level) {
+pub action copy_link(made: MadePuzzle) {
   skip if running
 
-  link = "{window.origin}{window.location.pathname}#{fragment_for(level)}"
+  link = "{window.origin}{window.location.pathname}#{fragment_for(made)}"
   if await Copier.write(link) is :copied {
     toasts.show("Link copied.", kind: :success)
   } else {

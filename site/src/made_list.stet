@@ -6,7 +6,8 @@ import ./level_list { Sample, Score }
 import ./links
 import ./rules/entry { Entry }
 import ./rules/level { Level }
-import ./rules/levels { free_play }
+import ./rules/made { MadePuzzle }
+import ./rules/playable { Playable }
 import ./shelf
 
 action ask_to_remove(level: Level) {
@@ -20,7 +21,7 @@ action ask_to_remove(level: Level) {
   )
   if not is_sure { return }
   forget(level)
-  if level.id == game.level.id { game.open_level(free_play) }
+  if level.id == game.level.id { game.open(Playable.free_play()) }
   Window.focus("made-title")
 }
 
@@ -34,14 +35,14 @@ fn forget(removed: Level) {
   kept.save_orders(removed, [])
 }
 
-pub view MadeList(on.choose: Level) {
+pub view MadeList(on.choose: MadePuzzle) {
   <h3 id="made-title" tabindex="-1">"Made puzzles"</h3>
   if shelf.newest_first.is_empty() {
     <p class="aside">"None yet. Make one in free play, or open a friend's link."</p>
   } else {
     <ul class="made-puzzles" aria-labelledby="made-title">
       for entry in shelf.newest_first key entry.id() {
-        <Listing entry={entry} on.choose={on.choose(entry.made.level)}/>
+        <Listing entry={entry} on.choose={on.choose(entry.made)}/>
       }
     </ul>
   }
@@ -57,7 +58,7 @@ view Listing(entry: Entry, on.choose) {
       <Score stars={entry.stars()} best={entry.best} par={@puzzle.par()}/>
     </button>
     <div class="made-tools" role="group" aria-label={entry.made.level.title}>
-      <button on.click={links.copy_link(entry.made.level)}>"Copy link"</button>
+      <button on.click={links.copy_link(entry.made)}>"Copy link"</button>
       <button on.click={ask_to_remove(entry.made.level)}>"Remove"</button>
     </div>
   </li>

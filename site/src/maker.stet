@@ -27,7 +27,7 @@ pub view Maker(on.close) {
 
   fn finish() {
     made = make(@name else return, @orders)
-    game.open_level(shelf.add(made).level)
+    game.open(:made(shelf.add(made)))
     on.close()
     Window.focus("level-title")
   }

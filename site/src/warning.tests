@@ -255,7 +255,7 @@ fn open_for(tab: BrowserTab, win: Win) {
   } else {
     // A link that's already in the address wouldn't be received again.
     choose_level(tab, 2)
-    tab.visit("/#{fragment_for(make("Fours", route_of(fours)).level)}")
+    tab.visit("/#{fragment_for(make("Fours", route_of(fours)))}")
   }
 
   if not orders(tab).is_empty() { tab.click("Start over") }

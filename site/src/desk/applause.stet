@@ -2,7 +2,7 @@
 import icons { Icon }
 import ../game
 import ../rules/level { Puzzle }
-import ../rules/levels { levels, puzzle_count }
+import ../rules/levels { puzzle_count }
 import ../sheets
 import ../words
 
@@ -10,19 +10,19 @@ pub view Applause(puzzle: Puzzle) {
   live count = game.attempt.orders.size
 
   fn go_on() {
-    number = game.level_number else return sheets.open(:levels)
-    game.open_level(levels[number])
+    number = game.playable.number() else return sheets.open(:levels)
+    game.open(:built_in(number))
     Window.focus("level-title")
   }
 
   <section class="applause">
     <Stars count={puzzle.stars(@count)}/>
     <h2>"Infinitely many guests, seated in {@count.with_noun("order", "orders")}"</h2>
-    <p>{words.compare_with_par(@count, puzzle.par(), game.level.is_made)}</p>
+    <p>{words.compare_with_par(@count, puzzle.par(), game.playable.is_made())}</p>
     <div class="choices">
       <button on.click={game.start_over()}>"Play it again"</button>
       <button class="lamp" autofocus on.click={go_on()}>
-        match game.level_number {
+        match game.playable.number() {
           some(number) if number < puzzle_count => "Next level"
           some(_) => "On to free play"
           none => "All levels"

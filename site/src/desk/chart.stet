@@ -16,7 +16,7 @@ pub view Chart() {
     for row in 0..@row_count {
       <Row first={row * strip_length + 1} is_last={row + 1 == @row_count}/>
     }
-    if game.level.is_made and game.goal is some(goal) {
+    if game.playable.is_made() and game.goal is some(goal) {
       <p class="aside repeats">{words.tell_repeat(goal)}</p>
     }
     <ul class="crowds" aria-label="The crowds" tabindex="0">

@@ -6,7 +6,7 @@ import ../words { Notice }
 
 fn current_notice() -> Notice {
   if game.hint is some(hint) and game.level.puzzle is some(puzzle) {
-    return words.give_hint(puzzle, hint, game.level.is_made)
+    return words.give_hint(puzzle, hint, game.playable.is_made())
   }
 
   if game.refusal is some(refusal) and game.order is some(order) {

@@ -16,8 +16,6 @@ pub data Level {
   moves: List<Move>,
   // Free play has no puzzle.
   puzzle: Puzzle? = none,
-  // Whether a player made it, in which case there may be a shorter solution than theirs.
-  is_made: Bool = false,
 }
 
 // For the numbered levels, a test tries every shorter list of orders, to show that none does what

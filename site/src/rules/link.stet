@@ -1,17 +1,13 @@
 // What follows the # in a made puzzle's link. README.md gives its form.
 import codec
 import crc
-import ./level { Level }
 import ./made { MadePuzzle, remake }
 import ./route { read_route_code, route_code }
 
 const label = "puzzle="
 
-pub fn fragment_for(level: Level) -> Text {
-  require level.is_made
-
-  route = level.puzzle?.solution else panic("a made puzzle has no goal")
-  seal("{route_code(route)}:{level.title}")
+pub fn fragment_for(made: MadePuzzle) -> Text {
+  seal("{route_code(made.route())}:{made.level.title}")
 }
 
 // The checksum has a fixed length and comes last, so no link is the beginning of another.

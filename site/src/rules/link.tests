@@ -10,7 +10,7 @@ const thirds = "puzzle=MTIxODMyOlRoaXJkcw.84952257"
 // Players have these links, so neither the form nor the cards' places can change.
 test "a link has the form that README.md gives" {
   made = make("Thirds", route_of("Everyone ×3, Everyone −1, Gold ×3"))
-  expect fragment_for(made.level) == thirds and read_fragment(thirds) == made
+  expect fragment_for(made) == thirds and read_fragment(thirds) == made
   expect read_route_code("112233445566778889") == route_of(
     "Everyone ×2, Blue ×3, Gold ×5, Rose ×2−1, Mint ÷2, Odd steps +1, Even steps +3, Every third −1, Every third −2"
   )
@@ -24,13 +24,13 @@ test "a link gives back the very puzzle that was made" (seed: u32, typed: Text) 
     who = free_play.whos[rng.below(free_play.whos.size)]
     _ = attempt.give(Order { who, move: free_play.moves[rng.below(free_play.moves.size)] })
     made = make(name, attempt.orders) catch _ { continue }
-    expect read_fragment(fragment_for(made.level)) == made
+    expect read_fragment(fragment_for(made)) == made
   }
 }
 
 test "a name can have any of the link's own punctuation" {
   made = make("puzzle=a:b.c #1?%20", route_of("Everyone ×2"))
-  expect read_fragment(fragment_for(made.level)) == made
+  expect read_fragment(fragment_for(made)) == made
 }
 
 test "a link that's cut short anywhere, or has any character changed, doesn't work" {
@@ -59,7 +59,7 @@ test "a well-formed link doesn't work if no player could have made it" {
 test "any contents can be read without a panic" (digits: List<u8>, name: Text) {
   code = digits.map(byte => "{byte % 8 + 1}{byte / 8 % 9 + 1}").join("")
   if read_fragment(seal("{code}:{name}")) is some(made) {
-    expect fragment_for(made.level) == seal("{code}:{name}")
+    expect fragment_for(made) == seal("{code}:{name}")
   }
 }
 

@@ -12,12 +12,13 @@ import ./survey { shortest_pattern }
 pub const max_name_length = 40
 
 // No other level's id begins with this.
-pub const id_prefix = "made-"
+const id_prefix = "made-"
 
-// Only this module can build one, whether it comes from free play, a link or saved text.
+// Only this module can build one, whether it comes from free play, a link or saved text. Unlike
+// a numbered level, it may have a shorter solution than its own.
 pub type MadePuzzle { pub readonly level: Level }
   claim can_be_won_in_par(@level)
-  claim @level.is_made and @level.puzzle is some(puzzle) and puzzle.goal.size() <= 36
+  claim @level.puzzle is some(puzzle) and puzzle.goal.size() <= 36
 
 // Free play's own orders are never `unplayable`, but a link's may be.
 pub type Obstacle = nothing_to_solve | too_long | unplayable
@@ -98,6 +99,5 @@ fn level_of(name: Str, goal: Pattern, route: [Order]) -> Level {
     whos: free_play.whos.filter(card => route.any(order => order.who == card)),
     moves: free_play.moves.filter(card => route.any(order => order.move == card)),
     puzzle: Puzzle { goal, hint: "You can follow the maker's route.", solution: route },
-    is_made: true,
   }
 }
