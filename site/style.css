@@ -4,8 +4,8 @@
 @import "./styles/desk.css";
 @import "./styles/cards.css";
 @import "./styles/dialogs.css";
-@import "./styles/narrow.css";
-@import "./styles/fitted.css";
+@import "./styles/toasts.css";
+@import "./styles/layouts.css";
 
 @palette { color: #8f7bff }
 
@@ -27,3 +27,7 @@
 .color-rose { --crowd: #ff7fae }
 .color-mint { --crowd: #55dfae }
 .color-none { --crowd: #8d86b8 }
+
+@media (prefers-reduced-motion: reduce) {
+  .game * { animation: none !important; transition: none !important }
+}

@@ -4,11 +4,24 @@
 .suits fieldset { min-width: 0; display: flex; flex-flow: row wrap; gap: 0.5rem; margin: 0; padding: 0; border: 0 }
 .suits legend { margin-bottom: 0.65rem; padding: 0 }
 
+/* Each of a card's sizes is a pair: the small card's, and then the full card's times --is-full. A
+   large hand sets that to 0, and so do the layouts that have small cards. */
 .order-card {
-  position: relative; display: grid; grid-template: 1fr 2rem / 1fr; place-items: center; gap: 0;
-  width: 4.4rem; height: 6.6rem; margin: 0; padding: 0.5rem 0.3rem 0.35rem;
+  --is-full: 1; --height: 6.6rem; --top: 0.5rem; --bottom: 0.35rem; --name-row: 2rem; --figure: 3.5rem;
+  width: max(3.95rem, var(--is-full) * 4.4rem);
+  height: max(3.7rem, var(--is-full) * var(--height));
+  padding: max(0.2rem, var(--is-full) * var(--top)) 0.3rem max(0.2rem, var(--is-full) * var(--bottom));
+  grid-template: 1fr max(1.6rem, var(--is-full) * var(--name-row)) / 1fr;
+  outline-offset: min(-3px, var(--is-full) * -4px);
+}
+.face svg { width: 2.9rem; height: max(1.7rem, var(--is-full) * var(--figure)) }
+.face small { font-size: max(0.95rem, var(--is-full) * 1.1rem) }
+.name { font-size: max(0.7rem, var(--is-full) * 0.76rem) }
+
+.order-card {
+  position: relative; display: grid; place-items: center; gap: 0; margin: 0;
   border-radius: 0.6rem; background: var(--paper); color: var(--ink);
-  outline: 1px solid #231d4530; outline-offset: -4px; box-shadow: 0 3px 8px #0007;
+  outline: 1px solid #231d4530; box-shadow: 0 3px 8px #0007;
   transition: translate 0.15s, rotate 0.15s, box-shadow 0.15s;
 }
 .suit-move { background: #ded6ff }
@@ -21,16 +34,12 @@
 .suits fieldset:has(:checked) .order-card:not(:has(:checked), :hover) { opacity: 0.85 }
 
 .face { display: grid; place-items: center; font: 700 1.5rem/1 var(--font-heading); white-space: nowrap }
-.face svg { width: 2.9rem; height: 3.5rem }
-.face small { font-size: 1.1rem; color: inherit; font-weight: inherit }
+.face small { color: inherit; font-weight: inherit }
 .face .legs { stroke: var(--ink) }
-.name { font-size: 0.76rem; font-weight: 600; line-height: 1.1; text-align: center }
+.name { font-weight: 600; line-height: 1.1; text-align: center }
 
-.large .order-card { width: 3.95rem; height: 3.7rem; padding: 0.2rem 0.3rem; outline-offset: -3px; grid-template-rows: 1fr 1.6rem }
+.large .order-card { --is-full: 0 }
 .large .face { font-size: 1.2rem }
-.large .face svg { height: 1.7rem }
-.large .face small { font-size: 0.95rem }
-.large .name { font-size: 0.7rem }
 .large legend { margin-bottom: 0.2rem }
 .large fieldset { width: 39.55rem; max-width: 100% }
 

@@ -33,8 +33,3 @@ dialog.confirm { overflow-wrap: anywhere; background: var(--panel); color: var(-
 .help ul { flex: 3 1 20rem; display: grid; gap: 0.9rem; margin: 0; padding: 0; list-style: none; font-size: 1rem; color: #ddd8f7 }
 .help b { color: var(--lamp) }
 .help dl { flex: 1 1 14rem; margin: 0 }
-
-/* A toast goes over the picture, where it covers no button. */
-.toasts { --toasts-inset: 1rem 11rem auto auto }
-/* A warning stays until it's read, so it makes way for a dialog. */
-dialog .toast[data-kind=warning] { display: none }
