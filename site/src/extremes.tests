@@ -2,7 +2,7 @@
 import json
 import test_tabs { BrowserTab, css, open_blank_tab, wait }
 import ./rules/made { make }
-import ./rules/routes { route_of }
+import ./rules/samples { route_of }
 import ./helpers {
   choose_level, give, give_all, listed, make_puzzle, open_game, orders, pick, play_freely,
   stands_on, status,

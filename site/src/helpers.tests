@@ -1,6 +1,6 @@
 import test_tabs { BoundingBox, BrowserTab, css, in_row, open_blank_tab, role }
 import ./rules/levels { free_play }
-import ./rules/routes { route_of }
+import ./rules/samples { route_of }
 import ./words
 
 // Without motion, every movement ends at once.

@@ -7,6 +7,7 @@ import ./rules/level { Level, Puzzle }
 import ./rules/levels { levels }
 import ./rules/model { Model }
 import ./rules/order { Order }
+import ./rules/samples { draw_order, puzzle_of }
 import ./words
 
 type Turn = give_any | give_next | strike | undo | redo | start_over | change_level | reload
@@ -39,7 +40,7 @@ fn Sitting.resume(number: Int, kept: Map<Int, List<Order>>) -> Sitting {
 
 fn Sitting.level(self) -> Level { levels[@number - 1] }
 
-fn Sitting.puzzle(self) -> Puzzle { @level().puzzle else panic("the level has no puzzle") }
+fn Sitting.puzzle(self) -> Puzzle { puzzle_of(@level()) }
 
 fn Sitting.model(self) -> Model {
   var model = Model.of(@level().start().crowds, model_size)
@@ -119,10 +120,7 @@ test "the page agrees with a plain model through orders, strikes, undos, wins an
   for _ in 0..80 {
     (level, solution) = (sitting.level(), sitting.puzzle().solution)
     match turns[rng.below(turns.size)] {
-      :give_any => {
-        who = level.whos[rng.below(level.whos.size)]
-        sitting.give(tab, Order { who, move: level.moves[rng.below(level.moves.size)] })
-      }
+      :give_any => sitting.give(tab, draw_order(level, edit rng))
       :give_next => sitting.give(tab, solution[sitting.given.size % solution.size])
       :strike => if not sitting.given.is_empty() {
         sitting.strike(tab, rng.below(sitting.given.size))

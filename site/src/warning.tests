@@ -6,7 +6,7 @@ import ./helpers {
 }
 import ./rules/link { fragment_for }
 import ./rules/made { make }
-import ./rules/routes { route_of }
+import ./rules/samples { route_of }
 
 with test_tabs
 

@@ -1,7 +1,8 @@
 import codec
 import ./rules/level { Level, tile }
-import ./rules/levels { levels, puzzle_count }
+import ./rules/levels { free_play, levels, puzzle_count }
 import ./rules/model { Model, refusal_by_hand }
+import ./rules/samples { every_order }
 
 const style_sheet: [u8] = embed "../style.css"
 
@@ -46,13 +47,9 @@ fn name_by_hand(trip: Trip) -> Text {
 test "every pair of cards that's refused on the way through a level names the right people" {
   set_time_limit(120s)
   level = levels[each(0..puzzle_count)]
-  every_card = levels[puzzle_count]
   var stairs = level.start(), model = Model.of(level.start().crowds, 100)
   for next in level.puzzle?.solution else [] {
-    for order in every_card.whos.flat_map(who => every_card.moves.map(move => Order {
-      who,
-      move,
-    })) {
+    for order in every_order(free_play) {
       trips = model.trips(order)
       refusal = refusal_by_hand(trips) else continue
       notice = explain_refusal(refusal, stairs, order)

@@ -3,6 +3,7 @@ import ../scene/flight { highest_step }
 import ../words { explain_refusal }
 import ./levels { levels, puzzle_count }
 import ./model { Model }
+import ./samples { draw_order }
 
 // The proofs don't rule out an overflow. Half of the moves here are "Times 5", to invite one.
 test "a long free play keeps its numbers in range, and each guest on their way" (seed: u32) {
@@ -11,11 +12,8 @@ test "a long free play keeps its numbers in range, and each guest on their way" 
   var rng = random.new(seed), attempt = Attempt(level.start())
   var model = Model.of(attempt.stairs.crowds, 8)
   while attempt.has_orders_left() {
-    order = Order {
-      who: level.whos[rng.below(level.whos.size)],
-      move: if rng.below(2) == 0 { :multiply(5) } else { level.moves[rng.below(level.moves.size)] },
-    }
-
+    var order = draw_order(level, edit rng)
+    if rng.below(2) == 0 { order.move = :multiply(5) }
     if attempt.give(order) is some(refusal) {
       expect explain_refusal(refusal, attempt.stairs, order).headline.starts_with("Refused: ")
 

@@ -1,15 +1,13 @@
 // Random plays, with the hint beside a plain model that compares the lowest steps one at a time.
 import random
 import ./crowd { Color }
-import ./level { Puzzle }
 import ./levels { free_play, levels, puzzle_count }
 import ./made { make }
+import ./samples { draw_order, puzzle_of }
 
 const steps_compared = 500
 
 data Seating { colors: List<Color?>, waiting: List<Color> }
-
-fn puzzle_of(level: Level) -> Puzzle { level.puzzle else panic("the level has no puzzle") }
 
 fn played(level: Level, given: [Order]) -> Attempt {
   var attempt = Attempt(level.start())
@@ -41,11 +39,6 @@ fn hint_by_hand(level: Level, given: [Order]) -> Hint {
   }
 
   panic("the start isn't on the solution")
-}
-
-fn draw_order(level: Level, edit rng: random.Rng) -> Order {
-  who = level.whos[rng.below(level.whos.size)]
-  Order { who, move: level.moves[rng.below(level.moves.size)] }
 }
 
 // A numbered level, or else a puzzle made from a few cards, whose route often doubles back.

@@ -1,11 +1,6 @@
 import ./crowd { Color, Guest, Place }
+import ./samples { every_order, puzzle_of }
 import ./stairs { Stairs }
-
-fn puzzle_of(level: Level) -> Puzzle { level.puzzle else panic("the level has no puzzle") }
-
-fn hand(level: Level) -> List<Order> {
-  level.whos.flat_map(who => level.moves.map(move => Order { who, move }))
-}
 
 test "every level but the last is a puzzle, and each has its own id" {
   expect levels.find_where(level => level.puzzle is none) == puzzle_count
@@ -35,7 +30,10 @@ test "each solution uses the level's own cards, and seats everyone in the patter
   level = levels[each(0..puzzle_count)]
   puzzle = puzzle_of(level)
   var stairs = level.start()
-  for order in puzzle.solution { expect hand(level).has(order) and stairs.obey(order) is none }
+  for order in puzzle.solution {
+    expect every_order(level).has(order) and stairs.obey(order) is none
+  }
+
   expect puzzle.goal.first_flaw(stairs) is none
   expect stairs.crowds.all(crowd => crowd.line == :stairs)
 }
@@ -51,7 +49,7 @@ test "no level can be solved in fewer orders than its par" {
 
     var next = List<Stairs>()
     for stairs in reached {
-      for order in hand(level) {
+      for order in every_order(level) {
         var after = stairs
         if after.obey(order) is none and not seen.has(after) {
           seen.add(after)

@@ -2,15 +2,12 @@ import random
 import ./attempt { Attempt }
 import ./levels { free_play }
 import ./made { make, name_for }
-import ./order { Order }
-import ./routes { route_of }
-
-const thirds = "puzzle=MTIxODMyOlRoaXJkcw.84952257"
+import ./samples { draw_order, route_of, thirds, thirds_fragment }
 
 // Players have these links, so neither the form nor the cards' places can change.
 test "a link has the form that README.md gives" {
-  made = make("Thirds", route_of("Everyone ×3, Everyone −1, Gold ×3"))
-  expect fragment_for(made) == thirds and read_fragment(thirds) == made
+  made = make("Thirds", route_of(thirds))
+  expect fragment_for(made) == thirds_fragment and read_fragment(thirds_fragment) == made
   expect read_route_code("112233445566778889") == route_of(
     "Everyone ×2, Blue ×3, Gold ×5, Rose ×2−1, Mint ÷2, Odd steps +1, Even steps +3, Every third −1, Every third −2"
   )
@@ -21,8 +18,7 @@ test "a link gives back the very puzzle that was made" (seed: u32, typed: Text) 
   var rng = random.new(seed), attempt = Attempt(free_play.start())
   name = name_for(typed) else name_for(typed.first_bytes(40)) else panic("40 bytes are too long")
   for _ in 0..15 {
-    who = free_play.whos[rng.below(free_play.whos.size)]
-    _ = attempt.give(Order { who, move: free_play.moves[rng.below(free_play.moves.size)] })
+    _ = attempt.give(draw_order(free_play, edit rng))
     made = make(name, attempt.orders) catch _ { continue }
     expect read_fragment(fragment_for(made)) == made
   }
@@ -34,13 +30,14 @@ test "a name can have any of the link's own punctuation" {
 }
 
 test "a link that's cut short anywhere, or has any character changed, doesn't work" {
-  for size in 1..thirds.size {
-    cut = thirds.first_bytes(size)
+  for size in 1..thirds_fragment.size {
+    cut = thirds_fragment.first_bytes(size)
     expect is_for_puzzle(cut) and read_fragment(cut) is none
-    rest = thirds.strip_prefix(thirds.first_bytes(size + 1)) else panic("it isn't a prefix")
+    rest = thirds_fragment.strip_prefix(thirds_fragment.first_bytes(size + 1))
+      else panic("it isn't a prefix")
     for char in "0129AMZaefz-_.=".chars {
       changed = "{cut}{char}{rest}"
-      expect changed == thirds or read_fragment(changed) is none
+      expect changed == thirds_fragment or read_fragment(changed) is none
     }
   }
 }

@@ -4,7 +4,7 @@ import ./crowd { Color }
 import ./level { tile }
 import ./levels { levels }
 import ./model { Model }
-import ./routes { route_of }
+import ./samples { draw_order, route_of, thirds }
 
 fn made_from(labels: Str) -> MadePuzzle { make("A name", route_of(labels)) }
 
@@ -18,7 +18,7 @@ test "a puzzle has only its route's tour groups and cards, in free play's order"
 }
 
 test "the goal is the seating, with its lead-in" {
-  expect goal_of("Everyone ×3, Everyone −1, Gold ×3") == tile(".bg")
+  expect goal_of(thirds) == tile(".bg")
   expect goal_of("Everyone ×2, Everyone +3, Gold ×2") == tile("gb", lead_in: ".g.")
 }
 
@@ -111,10 +111,7 @@ test "what's made agrees with a plain model of the guests" (seed: u32) {
   set_time_limit(120s)
   var rng = random.new(seed), attempt = Attempt(free_play.start())
   length = 1 + rng.below(max_play_length)
-  while attempt.orders.size < length {
-    who = free_play.whos[rng.below(free_play.whos.size)]
-    _ = attempt.give(Order { who, move: free_play.moves[rng.below(free_play.moves.size)] })
-  }
+  while attempt.orders.size < length { _ = attempt.give(draw_order(free_play, edit rng)) }
 
   orders = attempt.orders
   colors = colors_after(orders)

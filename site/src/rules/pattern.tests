@@ -1,8 +1,4 @@
-fn stairs_of(runs: [(Color, Int, Int)]) -> Stairs {
-  crowds =
-    runs.map(((color, first, gap)) => Crowd { color, line: :stairs, places: Run { first, gap } })
-  Stairs.of(crowds) else panic("the crowds overlap")
-}
+import ./samples { stairs_of }
 
 const alternating = Pattern { tile: [Color.blue, Color.gold] }
 

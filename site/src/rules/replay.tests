@@ -2,6 +2,7 @@ import random
 import ./level { Puzzle }
 import ./levels { levels, puzzle_count }
 import ./order { Move, Who }
+import ./samples { draw_order, puzzle_of }
 
 fn tell(who: Who, move: Move) -> Order { Order { who, move } }
 
@@ -12,7 +13,7 @@ test "whatever can be played short of a win comes back, stage by stage" (seed: u
   var attempt = Attempt(level.start())
   var stages: List<Attempt> = [attempt]
   for _ in 0..rng.below(40) {
-    order = tell(level.whos[rng.below(level.whos.size)], level.moves[rng.below(level.moves.size)])
+    order = draw_order(level, edit rng)
     if not attempt.has_orders_left() or attempt.give(order) is not none { continue }
     if level.puzzle is some(puzzle) and puzzle.goal.first_flaw(attempt.stairs) is none { break }
     stages.push(attempt)
@@ -23,7 +24,7 @@ test "whatever can be played short of a win comes back, stage by stage" (seed: u
 
 test "a solution comes back without its last order, but not with it" {
   level = levels[each(0..puzzle_count)]
-  solution = level.puzzle?.solution else panic("the level has no puzzle")
+  solution = puzzle_of(level).solution
   expect replay(level, solution[..solution.size - 1]).size == solution.size
   expect replay(level, solution) == [Attempt(level.start())]
 }
@@ -46,7 +47,7 @@ test "one order that couldn't have been given spoils them all" {
 
 test "a solution is sound only if it wins with its last order" {
   level = levels[each(0..puzzle_count)]
-  puzzle = level.puzzle else panic("the level has no puzzle")
+  puzzle = puzzle_of(level)
   expect solution_stages(level) is not none
   for size in [0, puzzle.par() - 1, puzzle.par() + 1] {
     solution = (puzzle.solution + puzzle.solution)[..size]

@@ -1,5 +1,5 @@
 import ./levels { free_play }
-import ./routes { route_of }
+import ./samples { route_of }
 
 fn stairs_after(labels: Str) -> Stairs {
   var stairs = free_play.start()

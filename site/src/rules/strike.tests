@@ -2,7 +2,7 @@ import random
 import ./levels { free_play, levels }
 import ./made { make }
 import ./model { Model }
-import ./routes { route_of }
+import ./samples { draw_order, route_of }
 
 fn left_by(level: Level, labels: Str, struck: Int) -> List<Order> {
   without_order(level, route_of(labels), struck).orders
@@ -42,10 +42,7 @@ test "a strike seats everyone as the plain model does without that order" (seed:
   set_time_limit(120s)
   var rng = random.new(seed), attempt = Attempt(free_play.start())
   size = 1 + rng.below(6)
-  while attempt.orders.size < size {
-    who = free_play.whos[rng.below(free_play.whos.size)]
-    _ = attempt.give(Order { who, move: free_play.moves[rng.below(free_play.moves.size)] })
-  }
+  while attempt.orders.size < size { _ = attempt.give(draw_order(free_play, edit rng)) }
 
   struck = rng.below(size)
   rest = attempt.orders[..struck] + attempt.orders[struck + 1..]

@@ -1,13 +1,7 @@
-import ./crowd { Crowd }
 import ./level { tile }
-import ./run { Run }
+import ./samples { stairs_of }
 
-// Each run is a color, a first step and a gap.
-fn pattern_of(runs: [(Color, Int, Int)]) -> Pattern? {
-  crowds =
-    runs.map(((color, first, gap)) => Crowd { color, line: :stairs, places: Run { first, gap } })
-  shortest_pattern(Stairs.of(crowds) else panic("the crowds overlap"))
-}
+fn pattern_of(runs: [(Color, Int, Int)]) -> Pattern? { shortest_pattern(stairs_of(runs)) }
 
 test "the repeat is the shortest, however the crowds are split" {
   expect pattern_of([(:blue, 1, 2), (:blue, 2, 2)]) == tile("b")

@@ -5,6 +5,7 @@ import ../helpers {
 import ../rules/levels { levels, puzzle_count }
 import ../rules/model { Model, refusal_by_hand }
 import ../rules/order { Order }
+import ../rules/samples { every_order }
 import ../words { move_label, who_label }
 
 with test_tabs
@@ -170,7 +171,7 @@ test "every refused pair of cards marks just the arrows that the plain model bla
     expect model.obey(Order { who: :everyone, move: :climb(3) }) is none
   }
 
-  for order in level.whos.flat_map(who => level.moves.map(move => Order { who, move })) {
+  for order in every_order(level) {
     trips = model.trips(order)
     refusal = refusal_by_hand(trips) else continue
     blamed = trips.filter(trip => match refusal {
