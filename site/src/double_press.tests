@@ -1,19 +1,11 @@
-import test_tabs { BrowserTab, css, open_blank_tab, wait }
-import ./helpers { give_all, orders, play_freely }
+import test_tabs { BrowserTab, css, wait }
+import ./helpers { give_all, open_game, orders, play_freely }
 
 with test_tabs
 
 type Pointer = mouse | finger
 
 const four = "Everyone ×2, Everyone +3, Everyone ×3, Everyone +1"
-
-fn open_for(pointer: Pointer) -> BrowserTab {
-  tab = open_blank_tab()
-  if pointer == :finger { tab.add_touch_screen() }
-  tab.set_reduced_motion(true)
-  tab.visit("/")
-  tab
-}
 
 fn press(tab: BrowserTab, pointer: Pointer, button: Str) {
   if pointer == :mouse { tab.click(button) } else { tab.tap(button) }
@@ -35,7 +27,7 @@ fn press_twice(tab: BrowserTab, pointer: Pointer, button: Str) {
 test "a double click or tap strikes out one order, which one Undo brings back" {
   set_time_limit(120s)
   pointer = each(Pointer.mouse, Pointer.finger)
-  tab = open_for(pointer)
+  tab = open_game(has_touch: pointer == :finger)
   play_freely(tab, four)
   press_twice(tab, pointer, "Strike out order 2")
   expect orders(tab) == ["Everyone ×2", "Everyone ×3", "Everyone +1"]
@@ -48,7 +40,7 @@ test "a double click or tap strikes out one order, which one Undo brings back" {
 test "separate clicks, taps and presses of Enter strike out one order each" {
   set_time_limit(120s)
   pointer = each(Pointer.mouse, Pointer.finger)
-  tab = open_for(pointer)
+  tab = open_game(has_touch: pointer == :finger)
   play_freely(tab, four)
   press(tab, pointer, "Strike out order 2")
   wait(2s)
@@ -73,7 +65,7 @@ fn outcome_of(tab: BrowserTab, steps: fn()) -> List<Text> {
 test "a double press on any strike button does just what a single one does" {
   set_time_limit(120s)
   pointer = each(Pointer.mouse, Pointer.finger)
-  tab = open_for(pointer)
+  tab = open_game(has_touch: pointer == :finger)
   if each(false, true) {
     give_all(tab, "Blue ×2, Blue ×2, Gold ×2−1")
   } else {

@@ -1,6 +1,6 @@
 // What the page does with the largest numbers and the most crowds that a player can reach.
 import json
-import test_tabs { BrowserTab, css, open_blank_tab, wait }
+import test_tabs { BrowserTab, css, wait }
 import ./rules/made { make }
 import ./rules/samples { route_of }
 import ./helpers {
@@ -11,7 +11,7 @@ import ./helpers {
 with test_tabs
 
 fn open_free_play(has_motion: Bool = false) -> BrowserTab {
-  tab = open_game(has_motion)
+  tab = open_game(has_motion: has_motion)
   tab.set_frame_rate(4)
   choose_level(tab, 13)
   tab
@@ -153,16 +153,16 @@ test "a seating that only looks short is too long, with three thousand crowds or
 
 test "hundreds of made puzzles are all listed" {
   set_time_limit(120s)
-  tab = open_blank_tab()
+  tab = open_game()
   for number in 0..256 {
     climbs =
       List.filled_by(8, bit => if (number >> bit) % 2 == 0 { "Everyone +1" } else { "Everyone +3" })
     route = route_of(climbs.join(","))
     id = make("A name", route).level.id
     text = "\{\"name\":\"No. {number}\",\"route\":{json.encode(route)},\"number\":{number}}"
-    tab.store(:local, "endless-stairs-puzzle-{id}", text)
+    tab.store(:local, "endless-stairs-puzzle-{id}", text, is_heard: false)
   }
 
-  tab.visit("/")
+  tab.reload()
   expect listed(tab) == List.filled_by(256, i => "No. {255 - i} par 8")
 }

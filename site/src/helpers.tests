@@ -1,13 +1,25 @@
+// The steps and questions that page tests share.
 import test_tabs { BoundingBox, BrowserTab, css, in_row, open_blank_tab, role }
 import ./rules/levels { free_play }
-import ./rules/samples { route_of }
+import ./rules/samples { route_of, thirds_fragment }
 import ./words
 
-// Without motion, every movement ends at once.
-pub fn open_game(has_motion: Bool = false) -> BrowserTab {
-  tab = open_blank_tab()
+pub const scores_key = "endless-stairs-scores"
+pub const thirds_link = "/#{thirds_fragment}"
+
+// Without motion, every movement ends at once. Tabs of one browser share their storage.
+pub fn open_game(
+  address: Str = "/",
+  browser: Str = "tab",
+  has_motion: Bool = false,
+  has_touch: Bool = false,
+  is_storage_full: Bool = false,
+) -> BrowserTab {
+  tab = open_blank_tab(browser: browser)
+  if has_touch { tab.add_touch_screen() }
+  if is_storage_full { tab.set_storage_full(true) }
   tab.set_reduced_motion(not has_motion)
-  tab.visit("/")
+  tab.visit(address)
   tab
 }
 
@@ -92,13 +104,18 @@ pub fn tally(tab: BrowserTab) -> Text { tab.texts(css(".tally"))[0] }
 
 pub fn open_list(tab: BrowserTab) { tab.click(css(".masthead button:first-of-type")) }
 
-// Each made puzzle's name, best and par.
-pub fn listed(tab: BrowserTab) -> List<Text> {
+fn read_list(tab: BrowserTab, selector: Str) -> List<Text> {
   open_list(tab)
-  texts = tab.texts(css(".made"))
+  texts = tab.texts(css(selector))
   tab.click("Close")
   texts
 }
+
+// Each level's best and par.
+pub fn level_scores(tab: BrowserTab) -> List<Text> { read_list(tab, ".level .score") }
+
+// Each made puzzle's name, best and par.
+pub fn listed(tab: BrowserTab) -> List<Text> { read_list(tab, ".made") }
 
 pub fn choose_puzzle(tab: BrowserTab, name: Str) {
   open_list(tab)

@@ -1,20 +1,12 @@
-import test_tabs { BrowserTab, css, role }
+import test_tabs { css, role }
 import ./helpers {
-  choose_level, flag, give, give_all, look_at, make_puzzle, open_game, orders, pick, status, title,
+  choose_level, flag, give, give_all, level_scores, look_at, make_puzzle, open_game, orders, pick,
+  scores_key, status, title,
 }
 
 with test_tabs
 
-const scores_key = "endless-stairs-scores"
 const second_level_key = "endless-stairs-orders-first-step"
-
-// What the list of levels says of the first two.
-fn listed_scores(tab: BrowserTab) -> List<Text> {
-  tab.click(css(".masthead button:first-of-type"))
-  scores = tab.texts(css(".score"))
-  tab.click("Close")
-  scores[..2]
-}
 
 test "each level's orders come back after a reload, but a refusal and its cards don't" {
   set_time_limit(120s)
@@ -66,7 +58,7 @@ test "an attempt that was started over and brought back can be won, and then isn
   give(tab, "Gold", "Double")
   expect tab.is_visible("Infinitely many guests, seated in 3 orders")
   tab.reload()
-  expect title(tab) == "Room for everyone" and listed_scores(tab) == ["par 2", "best 3 · par 3"]
+  expect title(tab) == "Room for everyone" and level_scores(tab)[..2] == ["par 2", "best 3 · par 3"]
   choose_level(tab, 2)
   expect orders(tab).is_empty() and tab.stored(:local, second_level_key) is none
 }
@@ -78,7 +70,7 @@ test "a win that's undone is kept as unfinished, and its score stays" {
   tab.click("Undo")
   tab.reload()
   expect title(tab) == "Room for everyone" and orders(tab) == ["Blue ×2"]
-  expect tab.is_disabled("Redo") and listed_scores(tab) == ["best 2 · par 2", "par 3"]
+  expect tab.is_disabled("Redo") and level_scores(tab)[..2] == ["best 2 · par 2", "par 3"]
 }
 
 test "the guests are still worn out after a reload" {
@@ -147,7 +139,7 @@ test "orders that can't be read, or couldn't have been given, spoil only their o
     tab.store(:local, second_level_key, "\{\"orders\":[{list}]}")
     tab.reload()
     expect title(tab) == "Mind the first step" and orders(tab).is_empty()
-    expect tab.is_disabled("Undo") and listed_scores(tab) == ["best 2 · par 2", "par 3"]
+    expect tab.is_disabled("Undo") and level_scores(tab)[..2] == ["best 2 · par 2", "par 3"]
     choose_level(tab, 13)
     expect orders(tab) == ["Blue ×2"]
     choose_level(tab, 2)

@@ -1,10 +1,10 @@
 import test_tabs { BrowserTab, css, role, wait }
-import ./helpers { choose_level, give, open_game, orders, pick, stands_on, status, title }
+import ./helpers {
+  choose_level, give, open_game, orders, pick, scores_key, stands_on, status, title,
+}
 import ./words
 
 with test_tabs
-
-const scores_key = "endless-stairs-scores"
 
 fn solve_first_level(tab: BrowserTab) {
   give(tab, "Blue", "Double")

@@ -1,22 +1,13 @@
-import test_tabs { BrowserTab, css, in_row, open_blank_tab, role }
+import test_tabs { css, in_row, role }
 import ./helpers {
   all_stored, cards, choose_level, give_all, listed, make_puzzle, open_game, open_list, orders,
-  remove_puzzle, status, tally, title,
+  remove_puzzle, status, tally, thirds_link, title,
 }
+import ./rules/samples { thirds }
 
 with test_tabs
 
-const thirds = "Everyone ×3, Everyone −1, Gold ×3"
-const thirds_link = "/#puzzle=MTIxODMyOlRoaXJkcw.84952257"
 const broken = "This puzzle link doesn't work."
-
-fn open_link(address: Str, browser: Str = "tab", is_storage_full: Bool = false) -> BrowserTab {
-  tab = open_blank_tab(browser: browser)
-  tab.set_reduced_motion(true)
-  tab.set_storage_full(is_storage_full)
-  tab.visit(address)
-  tab
-}
 
 // A whole link's path and fragment.
 fn address_in(link: Text?) -> Text {
@@ -35,7 +26,7 @@ test "a link gives another browser the same puzzle, which a reload stays on unti
   expect maker.is_visible("Link copied.")
   link = address_in(maker.copied())
 
-  friend = open_link(link, browser: "friend")
+  friend = open_game(link, browser: "friend")
   expect title(friend) == name and cards(friend) == ["Everyone", "Gold", "Triple", "Down 1"]
   expect friend.is_visible(role(:img, "Goal: {"empty, blue, gold, ".repeat(4)}and so on"))
   expect tally(friend) == "0 · par 3" and friend.address() == "/"
@@ -68,7 +59,7 @@ RefusingClipboard is Copier {
 }
 
 test "a link that can't be copied is shown, to select" with Copier = RefusingClipboard {} {
-  tab = open_link(thirds_link)
+  tab = open_game(thirds_link)
   tab.click("Copy link")
   expect address_in(tab.value(css("dialog textarea"))) == thirds_link
   expect tab.is_focused(css("dialog textarea")) and not tab.is_visible("Link copied.")
@@ -107,7 +98,7 @@ test "neither a reload nor Back brings back a received puzzle that was removed" 
 
 test "if nothing can be saved, a link still plays, and a reload stays on it until it's left" {
   set_time_limit(120s)
-  tab = open_link(thirds_link, is_storage_full: true)
+  tab = open_game(thirds_link, is_storage_full: true)
   tab.reload()
   give_all(tab, thirds)
   expect tab.is_visible("You matched the maker's 3.") and listed(tab) == ["Thirds best 3 · par 3"]
@@ -135,7 +126,7 @@ test "a link that's cut short or couldn't have been made says so, and changes no
   cut = [1, 2, 5].map(count => Text(thirds_link.first_bytes(thirds_link.size - count)))
   for link in cut + impossible + ["/#puzzle=%E0%A4%A"] {
     playing.visit(link)
-    fresh = open_link(link)
+    fresh = open_game(link)
     for tab in [playing, fresh] {
       expect tab.count(css(".toast"), showing: broken) == 1 and all_stored(tab) == before
       expect title(tab) == "Mind the first step" and orders(tab) == ["Blue ×2"]
@@ -151,7 +142,7 @@ test "a link that's cut short or couldn't have been made says so, and changes no
 }
 
 test "a broken link is told once, leaves a made puzzle open, and is forgotten at a working one" {
-  tab = open_link(thirds_link)
+  tab = open_game(thirds_link)
   for _ in 0..2 { tab.visit("/#puzzle=") }
   expect tab.count(css(".toast"), showing: broken) == 1 and title(tab) == "Thirds"
   expect status(tab).starts_with("Not there yet.")
@@ -160,7 +151,7 @@ test "a broken link is told once, leaves a made puzzle open, and is forgotten at
 }
 
 test "a puzzle that couldn't be saved is saved when it's received again" {
-  tab = open_link(thirds_link, is_storage_full: true)
+  tab = open_game(thirds_link, is_storage_full: true)
   choose_level(tab, 2)
   tab.set_storage_full(false)
   tab.visit(thirds_link)
@@ -168,8 +159,8 @@ test "a puzzle that couldn't be saved is saved when it's received again" {
 }
 
 test "a link that stayed in the address goes when another tab removes its puzzle" {
-  other = open_link(thirds_link)
-  tab = open_link(thirds_link, is_storage_full: true)
+  other = open_game(thirds_link)
+  tab = open_game(thirds_link, is_storage_full: true)
   expect tab.address() == thirds_link
   remove_puzzle(other, "Thirds")
   tab.reload()

@@ -3,10 +3,9 @@ import ./helpers {
   cards, choose_level, flag, give_all, listed, make_puzzle, name_puzzle, open_game, orders,
   play_freely, status, tally, title,
 }
+import ./rules/samples { thirds }
 
 with test_tabs
-
-const thirds = "Everyone ×3, Everyone −1, Gold ×3"
 
 fn repeat_told(tab: BrowserTab) -> List<Text> { tab.texts(css(".repeats")) }
 

@@ -1,7 +1,7 @@
 // Players' browsers hold this text, so the page has to go on reading it, and writing the same.
-import test_tabs { css }
+import test_tabs
 import ./helpers {
-  all_stored, choose_level, give_all, listed, make_puzzle, open_game, open_list, orders,
+  all_stored, choose_level, give_all, level_scores, listed, make_puzzle, open_game, orders,
 }
 
 with test_tabs
@@ -38,9 +38,7 @@ test "what an earlier page saved still opens" {
   for (key, text) in after_short_play { tab.store(:local, key, text, is_heard: false) }
   tab.reload()
   expect listed(tab) == ["Evens best 1 · par 1"]
-  open_list(tab)
-  expect tab.texts(css(".score"))[0] == "best 2 · par 2"
-  tab.click("Close")
+  expect level_scores(tab)[0] == "best 2 · par 2"
   choose_level(tab, 2)
   expect orders(tab) == ["Blue ×2"]
   choose_level(tab, 13)

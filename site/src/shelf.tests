@@ -1,8 +1,9 @@
 import test_tabs { css, in_row, role }
 import ./helpers {
-  all_stored, remove_puzzle, choose_level, choose_puzzle, give_all, listed, make_puzzle,
-  name_puzzle, open_game, open_list, orders, play_freely, tally, title,
+  all_stored, choose_level, choose_puzzle, give_all, listed, make_puzzle, name_puzzle, open_game,
+  open_list, orders, play_freely, remove_puzzle, scores_key, tally, title,
 }
+import ./rules/samples { thirds }
 
 with test_tabs
 
@@ -14,8 +15,8 @@ test "made puzzles are listed newest first, with their patterns, stars, best and
   open_list(tab)
   expect tab.is_visible("Made puzzles") and tab.has_text(css("dialog"), "None yet.")
   tab.click("Close")
-  make_puzzle(tab, "Thirds", "Everyone ×3, Everyone −1, Gold ×3")
-  give_all(tab, "Everyone ×3, Everyone −1, Gold ×3")
+  make_puzzle(tab, "Thirds", thirds)
+  give_all(tab, thirds)
   make_puzzle(tab, "Evens", "Everyone ×2")
   make_puzzle(tab, "Fifteens", "Everyone ×3, Everyone ×5")
   make_puzzle(tab, "Evens again", "Everyone ×2")
@@ -27,7 +28,7 @@ test "made puzzles are listed newest first, with their patterns, stars, best and
   expect tab.count(css(".made-puzzles li:nth-child(1) .seat")) == 15
   expect tab.count(css(".made-puzzles li:nth-child(1) .seat:last-child.color-blue")) == 1
   expect tab.count(css(".made-puzzles li:nth-child(3) .seat:nth-child(3n).color-gold")) == 3
-  expect tab.stored(:local, "endless-stairs-scores") is none
+  expect tab.stored(:local, scores_key) is none
 }
 
 test "a best that beats par outlasts a worse win, a reload and making the puzzle again" {
@@ -131,7 +132,6 @@ test "a puzzle that can't be saved is still played and listed" {
 test "Remove asks first, and then forgets the open puzzle with its best and its attempt" {
   set_time_limit(120s)
   tab = open_game()
-  thirds = "Everyone ×3, Everyone −1, Gold ×3"
   make_puzzle(tab, "Thirds", thirds)
   give_all(tab, thirds)
   tab.click("Undo")

@@ -1,6 +1,6 @@
 // What stays in the window, or is scrolled into it, when there isn't room for the whole page.
 import random
-import test_tabs { BrowserTab, css, open_blank_tab, wait }
+import test_tabs { BrowserTab, css, wait }
 import ./helpers {
   choose_level, give, give_all, make_puzzle, open_game, open_list, orders, overlap, pick,
   play_freely, status,
@@ -177,10 +177,7 @@ test "a puzzle with most of the cards keeps play in sight too" {
 test "each of fifteen orders can be struck out by touch, with play in sight" {
   set_time_limit(120s)
   (width, height) = named_windows[each(0..3)]
-  tab = open_blank_tab()
-  tab.add_touch_screen()
-  tab.set_reduced_motion(true)
-  tab.visit("/")
+  tab = open_game(has_touch: true)
   play_freely(tab, "Everyone +1,".repeat(15))
   tab.resize(width, height)
   expect_within_width(tab, ".desk, .logbook, .logbook li, .strike", width)

@@ -1,7 +1,7 @@
 // Plays the page at random, beside a plain model of a sitting.
 import random
-import test_tabs { BrowserTab, css, role }
-import ./helpers { choose_level, open_game, orders, status, title }
+import test_tabs { BrowserTab, role }
+import ./helpers { choose_level, open_game, orders, scores_key, status, title }
 import ./rules/crowd { Color }
 import ./rules/level { Level, Puzzle }
 import ./rules/levels { levels }
@@ -165,8 +165,7 @@ test "the page agrees with a plain model through orders, strikes, undos, wins an
     }
 
     entries = best.map((id, count) => "\"{id}\":{count}").join(",")
-    expect (tab.stored(:local, "endless-stairs-scores") else `{"best":{}}`)
-      == "\{\"best\":\{{entries}}}"
+    expect (tab.stored(:local, scores_key) else `{"best":{}}`) == "\{\"best\":\{{entries}}}"
   }
 
   expect not best.is_empty()

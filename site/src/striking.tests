@@ -2,14 +2,14 @@
 import test_tabs { BrowserTab, css, role }
 import ./helpers {
   all_stored, choose_level, give, give_all, listed, look_at, make_puzzle, open_game, orders,
-  play_freely, stands_on, status, tally, title,
+  play_freely, scores_key, stands_on, status, tally, title,
 }
 
 with test_tabs
 
 fn strike(tab: BrowserTab, number: Int) { tab.click("Strike out order {number}") }
 
-fn scores(tab: BrowserTab) -> Text? { tab.stored(:local, "endless-stairs-scores") }
+fn scores(tab: BrowserTab) -> Text? { tab.stored(:local, scores_key) }
 
 fn crowds(tab: BrowserTab) -> List<Text> { tab.texts(css(".crowds li")) }
 

@@ -1,20 +1,19 @@
 // What's said when a puzzle or a best can't be saved.
 import random
-import test_tabs { BrowserTab, css, open_blank_tab, wait }
+import test_tabs { BrowserTab, css, wait }
 import ./helpers {
-  choose_level, give_all, listed, make_puzzle, open_game, open_list, orders, remove_puzzle, title,
+  choose_level, give_all, level_scores, listed, make_puzzle, open_game, open_list, orders,
+  remove_puzzle, scores_key, thirds_link, title,
 }
 import ./rules/link { fragment_for }
 import ./rules/made { make }
-import ./rules/samples { route_of }
+import ./rules/samples { route_of, thirds }
 
 with test_tabs
 
 const best_warning = "This browser couldn't save your best."
 const puzzle_warning = "This browser couldn't save the puzzle. Copy its link to keep it."
 const fours = "Everyone ×2, Odd steps +1, Everyone ×2"
-const thirds = "Everyone ×3, Everyone −1, Gold ×3"
-const thirds_link = "/#puzzle=MTIxODMyOlRoaXJkcw.84952257"
 
 // Every message that's about saving, whoever shows it.
 fn warnings(tab: BrowserTab) -> List<Text> {
@@ -26,13 +25,6 @@ fn warnings(tab: BrowserTab) -> List<Text> {
       known.map(it => Text(it))
     }
   })
-}
-
-fn level_scores(tab: BrowserTab) -> List<Text> {
-  open_list(tab)
-  texts = tab.texts(css(".level .score"))
-  tab.click("Close")
-  texts
 }
 
 test "a best or a puzzle that can't be saved is warned of, once, and is still listed" {
@@ -59,9 +51,7 @@ test "a best or a puzzle that can't be saved is warned of, once, and is still li
 }
 
 test "a received puzzle that can't be saved plays, with a warning" {
-  tab = open_blank_tab()
-  tab.set_storage_full(true)
-  tab.visit(thirds_link)
+  tab = open_game(thirds_link, is_storage_full: true)
   expect title(tab) == "Thirds" and warnings(tab) == [puzzle_warning]
   give_all(tab, thirds)
   expect tab.is_visible("You matched the maker's 3.") and warnings(tab) == [best_warning]
@@ -81,10 +71,7 @@ test "nothing is said of a best that's already saved, or of an unfinished attemp
 }
 
 test "a warning stays until it's read, or until a later save works" {
-  tab = open_blank_tab()
-  tab.set_reduced_motion(true)
-  tab.set_storage_full(true)
-  tab.visit(thirds_link)
+  tab = open_game(thirds_link, is_storage_full: true)
   wait(10m)
   expect warnings(tab) == [puzzle_warning]
   tab.set_storage_full(false)
@@ -105,7 +92,7 @@ test "a win is warned of if its puzzle has been damaged, but not if another tab 
 test "winning again saves a best that couldn't be saved, and keeps scores that can't be read" {
   set_time_limit(120s)
   tab = open_game()
-  tab.store(:local, "endless-stairs-scores", "[oops")
+  tab.store(:local, scores_key, "[oops")
   for is_full in [true, true, false] {
     tab.set_storage_full(is_full)
     give_all(tab, "Blue ×2, Gold ×2−1")
@@ -113,15 +100,15 @@ test "winning again saves a best that couldn't be saved, and keeps scores that c
     tab.click("Play it again")
   }
 
-  expect tab.stored(:local, "endless-stairs-scores") == `{"best":{"room":2}}`
+  expect tab.stored(:local, scores_key) == `{"best":{"room":2}}`
   expect tab.stored(:local, "endless-stairs-scores.unread") == "[oops"
 }
 
 test "a tab that missed another's save adds to those scores" {
   tab = open_game()
-  tab.store(:local, "endless-stairs-scores", `{"best":{"ruler":6}}`, is_heard: false)
+  tab.store(:local, scores_key, `{"best":{"ruler":6}}`, is_heard: false)
   give_all(tab, "Blue ×2, Gold ×2−1")
-  expect tab.stored(:local, "endless-stairs-scores") == `{"best":{"ruler":6,"room":2}}`
+  expect tab.stored(:local, scores_key) == `{"best":{"ruler":6,"room":2}}`
 }
 
 test "a level's unsaved best is saved with the next win of any level" {
@@ -249,7 +236,7 @@ fn listed_bests(tab: BrowserTab) -> Bests {
   bests
 }
 
-fn open_for(tab: BrowserTab, win: Win) {
+fn go_to_start_of(tab: BrowserTab, win: Win) {
   if win.level is some(number) {
     choose_level(tab, number)
   } else {
@@ -267,7 +254,7 @@ fn expect_warning(tab: BrowserTab, is_due: Bool, warning: Str) {
 }
 
 fn Keeping.win_here(edit self, tab: BrowserTab, win: Win) {
-  open_for(tab, win)
+  go_to_start_of(tab, win)
   if win.level is none {
     expect_warning(tab, @is_full and not @is_puzzle_saved, puzzle_warning)
     if not @is_full { @is_puzzle_saved = true }
@@ -297,7 +284,7 @@ test "a puzzle or a best is saved or warned of, and stays listed, whatever anoth
       :win_elsewhere => {
         // There's room for just this moment.
         other.set_storage_full(false)
-        open_for(other, win)
+        go_to_start_of(other, win)
         give_all(other, win.labels)
         other.set_storage_full(keeping.is_full)
         improve(edit keeping.saved, win.level, orders(other).size)
