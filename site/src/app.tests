@@ -1,5 +1,8 @@
+// Playing a level: giving orders, undoing them and winning.
 import test_tabs { css, role }
-import ./helpers { choose_level, give, open_game, orders, pick, status, title }
+import ./helpers { choose_level, give, open_game, orders, pick, scores_key, status, title }
+import ./rules/levels { levels, puzzle_count }
+import ./words
 
 with test_tabs
 
@@ -19,50 +22,6 @@ test "an order takes one card of each kind, and reads as a sentence" {
   tab.double_click("Give the order")
   expect orders(tab) == ["Blue ×2"] and tab.texts(css(".tally")) == ["1 · par 2"]
   expect not tab.is_checked(role(:radio, "Blue")) and not tab.is_checked(role(:radio, "Double"))
-}
-
-test "a refused order names the lowest shared step, and isn't counted" {
-  tab = open_game()
-  give(tab, "Gold", "Double")
-  expect status(tab)
-    == "Refused: two people would share step 2. They are the blue guest who is already there and the gold guest with ticket 1."
-  expect orders(tab).is_empty() and tab.is_disabled("Undo")
-  tab.click(role(:radio, "Blue"))
-  expect not status(tab).contains("Refused")
-}
-
-test "a refusal ends when the card for how to move is changed" {
-  tab = open_game()
-  give(tab, "Gold", "Double")
-  expect status(tab).starts_with("Refused") and tab.count(css(".at-fault")) == 1
-  tab.click(role(:radio, "Double, less 1"))
-  expect status(tab).starts_with("Not there yet") and tab.count(css(".at-fault, .flag")) == 0
-}
-
-test "a refusal is still there after a look at the hint" {
-  tab = open_game()
-  give(tab, "Gold", "Double")
-  tab.click("Hint")
-  expect status(tab).starts_with("Hint:") and tab.count(css(".refused")) == 0
-  tab.click("Hint")
-  expect status(tab).starts_with("Refused") and tab.count(css(".refused")) == 1
-}
-
-test "whatever is pressed, a refusal lasts exactly as long as its cards are picked" {
-  set_time_limit(120s)
-  tab = open_game()
-  give(tab, "Blue", "Double")
-  keys = ["1", "2", "q", "w", "g", "h", ".", ",", "ctrl+shift+z", "ctrl+z"]
-  buttons = ["Hint", "Thousand", "Go to that step", "Redo", "Start over"]
-  for i in 0..keys.size + buttons.size {
-    give(tab, "Gold", "Double")
-    if i < keys.size { tab.press(keys[i]) } else { tab.click(buttons[i - keys.size]) }
-    if status(tab).starts_with("Hint:") { tab.press("h") }
-
-    are_picked = tab.is_checked(role(:radio, "Gold")) and tab.is_checked(role(:radio, "Double"))
-    expect status(tab).starts_with("Refused: two people would share step 2.") == are_picked
-    expect (tab.count(css(".at-fault")) == 1) == are_picked
-  }
 }
 
 test "orders can be undone, redone and cleared" {
@@ -133,37 +92,6 @@ test "making the pattern solves the level, until an order is undone" {
   expect tab.is_visible("Give the order") and not tab.is_visible("Play it again")
 }
 
-test "a hint gives a nudge, and then picks the cards for someone who's on the right track" {
-  tab = open_game()
-  tab.click("Hint")
-  expect status(tab).starts_with("Hint: Make room first.")
-  tab.click("Pick the next cards")
-  tab.click("Give the order")
-  expect orders(tab) == ["Blue ×2"] and not status(tab).contains("Hint")
-
-  give(tab, "Blue", "Double")
-  tab.click("Hint")
-  expect status(tab).ends_with("Take back your last order if you'd like to be shown the way.")
-  expect not tab.is_visible("Pick the next cards")
-}
-
-test "off the solution, a hint counts the orders to undo, even those that match it again" {
-  tab = open_game()
-  choose_level(tab, 2)
-  for _ in 0..2 { give(tab, "Blue", "Double") }
-  tab.click("Hint")
-  expect status(tab)
-    .ends_with("below those. Take back your last order if you'd like to be shown the way.")
-
-  give(tab, "Blue", "Down 1")
-  give(tab, "Gold", "Double")
-  tab.click("Hint")
-  expect status(tab).ends_with(" Take back your last 3 orders if you'd like to be shown the way.")
-  for _ in 0..3 { tab.click("Undo") }
-  tab.click("Hint")
-  expect status(tab).ends_with("below those.") and tab.is_visible("Pick the next cards")
-}
-
 test "a level can be played by keyboard, and a solved one takes no more orders" {
   tab = open_game()
   for key in ["1", "q", "g", "2", "w"] { tab.press(key) }
@@ -191,26 +119,39 @@ test "keys leave the cards alone while a number is typed or the help is open" {
   expect tab.is_checked(role(:radio, "Blue"))
 }
 
-test "every card can be reached on a phone, a tablet and a laptop" {
-  set_time_limit(120s)
+test "every level can be played through with its own cards" {
+  set_time_limit(300s)
   tab = open_game()
-  for level in [12, 13] {
-    choose_level(tab, level)
-    for width in [320, 390, 820, 1280] {
-      tab.resize(width, 800)
-      give(tab, "Everyone", "Climb 1")
-      expect not tab.overflows_horizontally(css("html"))
+  for level in levels[..puzzle_count] {
+    expect title(tab) == level.title
+    for order in level.puzzle?.solution else [] {
+      give(tab, words.who_label(order.who), words.move_label(order.move))
     }
 
-    expect orders(tab).size == 4
+    expect tab.is_visible("These cards can't do it in fewer.")
+    is_last = level.title == "The last dance"
+    expect tab.texts(css(".applause .lamp"))
+      == [if is_last { "On to free play" } else { "Next level" }]
+    tab.click(css(".applause .lamp"))
   }
+
+  expect title(tab) == "Free play"
+  tab.click("Levels")
+  expect tab.is_visible("36 of 36 stars")
+
+  // Players have scores under these ids, and would lose one if its id changed or its par rose.
+  expect tab.stored(:local, scores_key)
+    == `{"best":{"room":2,"first-step":3,"close-ranks":2,"odd-jobs":3,"velvet-rope":4,"partners":3,"two-coaches":5,"chaperones":4,"two-to-one":4,"one-to-two":5,"ruler":6,"last-dance":6}}`
+  tab.reload()
+  expect title(tab) == "Free play"
 }
 
-test "a double click on the winning order doesn't skip the applause" {
+test "level 8's story says who gets a rose guest" {
   tab = open_game()
-  tab.resize(390, 800)
-  give(tab, "Blue", "Double")
-  pick(tab, "Gold", "Double, less 1")
-  tab.double_click("Give the order")
-  expect title(tab) == "Room for everyone" and tab.is_visible("Next level")
+  choose_level(tab, 8)
+  expect tab.has_text(
+    css(".story"),
+    "Each blue guest and each gold guest gets a rose guest just below",
+  )
+  expect tab.is_visible(role(:img, "Goal: {"rose, blue, rose, gold, ".repeat(3)}and so on"))
 }

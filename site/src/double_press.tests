@@ -1,5 +1,5 @@
 import test_tabs { BrowserTab, css, wait }
-import ./helpers { give_all, open_game, orders, play_freely }
+import ./helpers { give, give_all, open_game, orders, pick, play_freely, title }
 
 with test_tabs
 
@@ -80,4 +80,13 @@ test "a double press on any strike button does just what a single one does" {
         == outcome_of(tab, () => press(tab, pointer, button))
     }
   }
+}
+
+test "a double click on the winning order doesn't skip the applause" {
+  tab = open_game()
+  tab.resize(390, 800)
+  give(tab, "Blue", "Double")
+  pick(tab, "Gold", "Double, less 1")
+  tab.double_click("Give the order")
+  expect title(tab) == "Room for everyone" and tab.is_visible("Next level")
 }

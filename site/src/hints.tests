@@ -1,6 +1,6 @@
 // The hint, on the page.
-import test_tabs { BrowserTab, role }
-import ./helpers { choose_level, give_all, make_puzzle, open_game, orders, status }
+import test_tabs { BrowserTab, css, role }
+import ./helpers { choose_level, give, give_all, make_puzzle, open_game, orders, status }
 
 with test_tabs
 
@@ -16,6 +16,37 @@ fn follow_hint(tab: BrowserTab) -> Text? {
   expect not status(tab).contains("Take back")
   for button in ["Pick the next cards", "Give the order"] { tab.click(button) }
   orders(tab).last()
+}
+
+test "a hint gives a nudge, and then picks the cards for someone who's on the right track" {
+  tab = open_game()
+  tab.click("Hint")
+  expect status(tab).starts_with("Hint: Make room first.")
+  tab.click("Pick the next cards")
+  tab.click("Give the order")
+  expect orders(tab) == ["Blue ×2"] and not status(tab).contains("Hint")
+
+  give(tab, "Blue", "Double")
+  tab.click("Hint")
+  expect status(tab).ends_with("Take back your last order if you'd like to be shown the way.")
+  expect not tab.is_visible("Pick the next cards")
+}
+
+test "off the solution, a hint counts the orders to undo, even those that match it again" {
+  tab = open_game()
+  choose_level(tab, 2)
+  for _ in 0..2 { give(tab, "Blue", "Double") }
+  tab.click("Hint")
+  expect status(tab)
+    .ends_with("below those. Take back your last order if you'd like to be shown the way.")
+
+  give(tab, "Blue", "Down 1")
+  give(tab, "Gold", "Double")
+  tab.click("Hint")
+  expect status(tab).ends_with(" Take back your last 3 orders if you'd like to be shown the way.")
+  for _ in 0..3 { tab.click("Undo") }
+  tab.click("Hint")
+  expect status(tab).ends_with("below those.") and tab.is_visible("Pick the next cards")
 }
 
 test "the hint leads on from the solution's seating, however that was reached" {
@@ -55,4 +86,19 @@ test "where a maker's route passes through a seating twice, the hint goes on fro
   expect status(tab).ends_with(" It goes on with Everyone ×3.")
   for button in ["Pick the next cards", "Give the order"] { tab.click(button) }
   expect orders(tab).size == 2 and tab.is_visible("You beat the maker's 4.")
+}
+
+test "giving the orders that level 4's hint names wins it" {
+  tab = open_game()
+  choose_level(tab, 4)
+  tab.click("Hint")
+  (whos, moves) = (tab.texts(css(".suit-who .name")), tab.texts(css(".suit-move .name")))
+  hint = status(tab).lower_ascii()
+  for sentence in hint.split('.') {
+    who = whos.first_where(card => sentence.contains(card.lower_ascii())) else continue
+    move = moves.first_where(card => sentence.contains(card.lower_ascii())) else continue
+    give(tab, who, move)
+  }
+
+  expect tab.is_visible("Infinitely many guests, seated in 3 orders")
 }

@@ -1,6 +1,6 @@
 // Which window gets which of the layouts that styles/layouts.css lists.
 import test_tabs { BrowserTab, css }
-import ./helpers { open_game }
+import ./helpers { choose_level, give, open_game, orders }
 
 with test_tabs
 
@@ -65,4 +65,19 @@ test "common windows get the layouts that are named for them" {
   ]
 
   for (width, height, layout) in windows { expect layout_at(tab, width, height) == layout }
+}
+
+test "every card can be reached on a phone, a tablet and a laptop" {
+  set_time_limit(120s)
+  tab = open_game()
+  for level in [12, 13] {
+    choose_level(tab, level)
+    for width in [320, 390, 820, 1280] {
+      tab.resize(width, 800)
+      give(tab, "Everyone", "Climb 1")
+      expect not tab.overflows_horizontally(css("html"))
+    }
+
+    expect orders(tab).size == 4
+  }
 }

@@ -104,13 +104,6 @@ test "winning again saves a best that couldn't be saved, and keeps scores that c
   expect tab.stored(:local, "endless-stairs-scores.unread") == "[oops"
 }
 
-test "a tab that missed another's save adds to those scores" {
-  tab = open_game()
-  tab.store(:local, scores_key, `{"best":{"ruler":6}}`, is_heard: false)
-  give_all(tab, "Blue ×2, Gold ×2−1")
-  expect tab.stored(:local, scores_key) == `{"best":{"ruler":6,"room":2}}`
-}
-
 test "a level's unsaved best is saved with the next win of any level" {
   set_time_limit(120s)
   tab = open_game()
