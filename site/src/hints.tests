@@ -32,7 +32,7 @@ test "a hint gives a nudge, and then picks the cards for someone who's on the ri
   expect not tab.is_visible("Pick the next cards")
 }
 
-test "off the solution, a hint counts the orders to undo, even those that match it again" {
+test "off the solution, a hint counts the orders to take back to reach one of its seatings" {
   tab = open_game()
   choose_level(tab, 2)
   for _ in 0..2 { give(tab, "Blue", "Double") }

@@ -8,7 +8,7 @@ pub view Logbook() {
   live orders = game.attempt.orders
 
   fn strike_out(position: Int, click: PointerEvent) {
-    double_press.drop_rest(click)
+    double_press.note_first_half(click)
     was_solved = game.is_solved
     game.strike_out(position)
 

@@ -2,7 +2,7 @@
 import ./order { Order }
 import ./stairs { Refusal, Stairs, are_sent, is_fair }
 
-// No level needs half this many. The limit keeps every step number far inside an Int.
+// The limit keeps every step number far inside an Int. A made puzzle's par can be as high as this.
 pub const max_orders = 15
 
 pub type Attempt { pub readonly stairs: Stairs, pub readonly orders: List<Order> = [] }

@@ -27,7 +27,13 @@ spec fn is_last_pass(way: [Attempt], stairs: Stairs, at: Int) -> Bool {
 }
 
 // Whether the order can be given, and then either wins or leaves the player on the solution.
-spec fn leads_on(level: Level, way: [Attempt], stairs: Stairs, given: Int, order: Order) -> Bool {
+spec fn wins_or_stays_on_solution(
+  level: Level,
+  way: [Attempt],
+  stairs: Stairs,
+  given: Int,
+  order: Order,
+) -> Bool {
   given < 15
     and level.whos.has(order.who)
     and level.moves.has(order.move)
@@ -41,6 +47,8 @@ spec fn leads_on(level: Level, way: [Attempt], stairs: Stairs, given: Int, order
 
 // The orders have to be an unfinished attempt at a level that has a puzzle.
 pub fn hint_for(level: Level, orders: [Order]) -> Hint {
+  // `way` has the attempt before each of the solution's orders, and `stages` the player's own
+  // before and after each of theirs.
   spec way = solution_stages(level) else []
   spec stages = replay(level, orders)
   spec given = orders.size
@@ -63,17 +71,26 @@ pub fn hint_for(level: Level, orders: [Order]) -> Hint {
   }
 
   // Whoever does as it says is never refused or sent back again, so they win within 15 orders.
-  claim if result is :give(order) { leads_on(level, way, stages[given].stairs, given, order) }
+  claim if result is :give(order) {
+    wins_or_stays_on_solution(level, way, stages[given].stairs, given, order)
+  }
 
+  choose_hint(
+    level,
+    orders,
+    way: solution_stages(level) else panic("the level has no solution that wins"),
+    stages: replay(level, orders),
+  )
+}
+
+fn choose_hint(level: Level, orders: [Order], way: [Attempt], stages: [Attempt]) -> Hint {
   puzzle = level.puzzle else panic("free play has no hint")
-  passed = solution_stages(level) else panic("a solution doesn't win")
-  played = replay(level, orders)
-  if played.size != orders.size + 1 { panic("the attempt isn't an unfinished one") }
+  if stages.size != orders.size + 1 { panic("the attempt isn't an unfinished one") }
 
   for left in reverse 0..=orders.size {
-    at = place_on(passed, played[left].stairs, left) else continue
+    at = place_on(way, stages[left].stairs, left) else continue
     if left < orders.size { return :take_back(orders.size - left) }
-    proof solution_leads_on(level, puzzle.solution, passed, played[left].stairs, left, at)
+    proof follows_solution(level, puzzle.solution, way, stages[left].stairs, left, at)
     return :give(puzzle.solution[at])
   }
 

@@ -4,8 +4,9 @@ import ./level { Level }
 import ./order { Order }
 import ./stairs { are_sent, is_fair }
 
-// Whether a player at `before` could give the order, and be left at `after`.
-spec fn leads_to(level: Level, before: Attempt, order: Order, after: Attempt) -> Bool {
+// Whether the order has the level's own cards, isn't refused at `before`, and leaves the player at
+// `after`, with it added to their list.
+spec fn is_legal_turn(level: Level, before: Attempt, order: Order, after: Attempt) -> Bool {
   level.whos.has(order.who)
     and level.moves.has(order.move)
     and is_fair(none, before.stairs.crowds, order)
@@ -13,8 +14,13 @@ spec fn leads_to(level: Level, before: Attempt, order: Order, after: Attempt) ->
     and after.orders == before.orders + [order]
 }
 
-spec fn plays_on(level: Level, before: Attempt, order: Order, after: Attempt) -> Bool {
-  leads_to(level, before, order, after) and not level.is_won_by(after.stairs)
+spec fn is_legal_turn_without_win(
+  level: Level,
+  before: Attempt,
+  order: Order,
+  after: Attempt,
+) -> Bool {
+  is_legal_turn(level, before, order, after) and not level.is_won_by(after.stairs)
 }
 
 // The attempt at the level's start, and after each of the orders. If they aren't an unfinished
@@ -22,7 +28,9 @@ spec fn plays_on(level: Level, before: Attempt, order: Order, after: Attempt) ->
 pub fn replay(level: Level, orders: [Order]) -> List<Attempt> {
   claim result.size == 1 or (result.size == orders.size + 1 and orders.size <= 15)
   claim result[0].stairs == level.start() and result[0].orders.is_empty()
-  claim every i in 1..result.size { plays_on(level, result[i - 1], orders[i - 1], result[i]) }
+  claim every i in 1..result.size {
+    is_legal_turn_without_win(level, result[i - 1], orders[i - 1], result[i])
+  }
 
   start = Attempt(level.start())
   if orders.size > max_orders { return [start] }
@@ -36,7 +44,7 @@ pub fn replay(level: Level, orders: [Order]) -> List<Attempt> {
 }
 
 fn play_on(level: Level, before: Attempt, order: Order) -> Attempt? {
-  claim if result is some(after) { plays_on(level, before, order, after) }
+  claim if result is some(after) { is_legal_turn_without_win(level, before, order, after) }
 
   attempt = try after_giving(level, before, order)
   if level.verdict(attempt.stairs) == :won { return none }
@@ -44,7 +52,7 @@ fn play_on(level: Level, before: Attempt, order: Order) -> Attempt? {
 }
 
 fn after_giving(level: Level, before: Attempt, order: Order) -> Attempt? {
-  claim if result is some(after) { leads_to(level, before, order, after) }
+  claim if result is some(after) { is_legal_turn(level, before, order, after) }
 
   if not level.whos.has(order.who) or not level.moves.has(order.move) { return none }
   var attempt = before
@@ -65,8 +73,10 @@ pub spec fn is_win(level: Level, orders: [Order], stages: [Attempt], end: Attemp
     and stages.size == orders.size
     and stages[0].stairs == level.start()
     and stages[0].orders.is_empty()
-    and (every i in 1..stages.size { plays_on(level, stages[i - 1], orders[i - 1], stages[i]) })
-    and leads_to(level, stages[stages.size - 1], orders[orders.size - 1], end)
+    and (every i in 1..stages.size {
+      is_legal_turn_without_win(level, stages[i - 1], orders[i - 1], stages[i])
+    })
+    and is_legal_turn(level, stages[stages.size - 1], orders[orders.size - 1], end)
     and level.is_won_by(end.stairs)
 }
 

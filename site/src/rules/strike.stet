@@ -12,8 +12,15 @@ spec fn without(orders: [Order], struck: Int) -> [Order] {
   if 0 <= struck < orders.size { orders[..struck] + orders[struck + 1..] } else { orders }
 }
 
-// Whether a player who hasn't yet won could give the order at `before`, and be left at `after`.
-spec fn is_turn(level: Level, before: Attempt, order: Order, after: Attempt) -> Bool {
+// Whether a player who hasn't yet won at `before` has the order obeyed, and is left with the
+// seating of `after`. It doesn't ask about the cards, since a strike only gives orders that were
+// given before.
+spec fn is_obeyed_before_any_win(
+  level: Level,
+  before: Attempt,
+  order: Order,
+  after: Attempt,
+) -> Bool {
   not level.is_won_by(before.stairs)
     and is_fair(none, before.stairs.crowds, order)
     and are_sent(before.stairs.crowds, order, after.stairs.crowds)
@@ -24,7 +31,7 @@ spec fn is_played(level: Level, attempt: Attempt, stages: [Attempt]) -> Bool {
   stages.size == attempt.orders.size + 1
     and stages[0].stairs == level.start()
     and (every i in 0..attempt.orders.size {
-      is_turn(level, stages[i], attempt.orders[i], stages[i + 1])
+      is_obeyed_before_any_win(level, stages[i], attempt.orders[i], stages[i + 1])
     })
     and stages[attempt.orders.size].stairs == attempt.stairs
 }

@@ -50,7 +50,9 @@ fn follow_wheel(event: PointerEvent) {
 }
 
 fn toggle_flag(x: F64) {
-  if double_press.is_close_behind { return }
+  // A strike can bring the picture under the pointer, between the halves of a double click.
+  if double_press.may_be_second_half { return }
+
   step = @perspective.step_at(x)
   camera.flag(if step == camera.flagged { none } else { step })
 }

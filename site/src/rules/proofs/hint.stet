@@ -94,7 +94,7 @@ proof fn wins_alike(level: Level, won: Stairs) {
   }
 }
 
-proof fn leads_on_to(
+proof fn follows_to_end(
   level: Level,
   solution: [Order],
   way: [Attempt],
@@ -105,7 +105,7 @@ proof fn leads_on_to(
 ) {
   require 0 <= at < way.size and given + way.size - at <= 15
   require are_seated_alike(stairs, way[at].stairs) and is_win(level, solution, way, end)
-  claim leads_on(level, way, stairs, given, solution[at])
+  claim wins_or_stays_on_solution(level, way, stairs, given, solution[at])
 
   if at + 1 < way.size {
     // Any order but the last leads to the solution's next seating, and the last one wins.
@@ -116,7 +116,7 @@ proof fn leads_on_to(
   }
 }
 
-proof fn solution_leads_on(
+proof fn follows_solution(
   level: Level,
   solution: [Order],
   way: [Attempt],
@@ -127,10 +127,12 @@ proof fn solution_leads_on(
   require 0 <= at < way.size and given + way.size - at <= 15
   require are_seated_alike(stairs, way[at].stairs)
   claim every end: Attempt {
-    if is_win(level, solution, way, end) { leads_on(level, way, stairs, given, solution[at]) }
+    if is_win(level, solution, way, end) {
+      wins_or_stays_on_solution(level, way, stairs, given, solution[at])
+    }
   } by {
     if is_win(level, solution, way, end) {
-      leads_on_to(level, solution, way, end, stairs, given, at)
+      follows_to_end(level, solution, way, end, stairs, given, at)
     }
   }
 }
