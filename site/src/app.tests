@@ -12,6 +12,19 @@ test "the first level shows numbered steps, carpeted in the pattern" {
   expect tab.texts(css(".step.met .step-number")).reversed()[..3] == ["2", "4", "6"]
 }
 
+test "level 1 plays as README.md shows it" {
+  tab = open_game()
+  give(tab, "Gold", "Double")
+  expect status(tab)
+    == "Refused: two people would share step 2. They are the blue guest who is already there and the gold guest with ticket 1."
+  give(tab, "Blue", "Double")
+  expect status(tab) == "Not there yet. Step 1 wants gold, but is empty."
+  give(tab, "Gold", "Double, less 1")
+  expect status(tab) == "The pattern holds on every step, from the first one up, for ever."
+  expect tab.is_visible("Infinitely many guests, seated in 2 orders")
+  expect tab.is_visible(role(:img, "3 of 3 stars"))
+}
+
 test "an order takes one card of each kind, and reads as a sentence" {
   tab = open_game()
   tab.click(role(:radio, "Double"))
