@@ -29,6 +29,9 @@ claim never uses Storage.set except [
   shelf.write,
 ]
 
+// That win is the player's own, at the level that's open.
+claim before bests.record_win(won, attempt) { won == game.playable and attempt == game.attempt }
+
 // A made puzzle is only removed once the player has said so.
 claim before shelf.remove(_) { dialog.confirm returned true }
 
