@@ -20,6 +20,9 @@ var saved = read_all()
 // The puzzles that couldn't be saved, which are listed until the page is reloaded.
 var unsaved = Map<Text, Entry>()
 
+// Just the puzzles' own, so that a level's win doesn't have the list worked out again.
+live unsaved_bests = bests.unsaved.filter((id, _) => @saved.has(id) or @unsaved.has(id))
+
 live other_tabs = storage.watch(puzzle_prefix, on.outside_change: refresh())
 
 pub live newest_first = (@saved.keys() + @unsaved.keys())
@@ -30,7 +33,7 @@ pub live newest_first = (@saved.keys() + @unsaved.keys())
 // The puzzle as it's listed, with any best that couldn't be saved.
 pub fn find(id: Str) -> Entry? {
   var entry = try (@saved.get(id) else @unsaved.get(id))
-  if bests.unsaved.get(id) is some(best) { entry.record(best) }
+  if @unsaved_bests.get(id) is some(best) { entry.record(best) }
   entry
 }
 
